@@ -1,0 +1,19 @@
+# Notes
+
+## Open questions about the spec
+- **Which nodes are unreachable when the root is chosen freely?** That depends on the root, so the
+  answer doesn't pick one. It lists the smallest groups of nodes that can't be reached from outside
+  the group. There are at least two, and each would need a root of its own.
+- **May the runner-up tie with the best tree?** Yes. It's the cheapest other tree, where two trees
+  differ if any node has a different incoming edge, even one from the same parent.
+- **Is "a price each" one price, or one for each node?** One for each node, which covers both. A
+  node with no price can't be a root.
+
+## Rules that must always hold
+1. Every node except a root has exactly one parent, and following parents always ends at a root.
+2. My tree has every edge that I required, none that I forbade, and only the roots that I allowed.
+3. The total is exactly what my tree's edges and roots cost, and no permitted tree costs less.
+4. I'm told that there's no tree only when there is none, and the nodes or required edges that are
+   named really are the cause.
+5. The runner-up is a different permitted tree, and only the best tree can cost less. It's missing
+   only when there is no other tree.
