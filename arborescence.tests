@@ -1,0 +1,44 @@
+fn edges_of(rows: [(Int, Int, Int)]) -> List<Edge> {
+  rows.map(((from, to, cost)) => Edge { from, to, cost })
+}
+
+fn from_zero(node_count: Size, rows: [(Int, Int, Int)]) -> Problem {
+  Problem { node_count, edges: edges_of(rows), roots: :fixed(0) }
+}
+
+test "a loop of favorites is broken where that costs least" {
+  // The edge into 1 is the cheaper way in, but the one into 2 replaces a dearer edge.
+  tree = cheapest(from_zero(3, [(0, 1, 10), (0, 2, 11), (1, 2, 5), (2, 1, 1)]))
+  expect tree == Tree { edges: [none, 3, 1], parents: [none, 2, 0], total: 12 }
+}
+
+test "a loop inside a loop is reopened" {
+  problem = from_zero(4, [(1, 2, 1), (2, 1, 1), (2, 3, 1), (3, 1, 2), (0, 3, 50), (0, 1, 60)])
+  expect cheapest(problem) == Tree { edges: [none, 3, 0, 4], parents: [none, 3, 1, 0], total: 53 }
+}
+
+test "edges to the root or from a node to itself are never used, however cheap" {
+  problem = from_zero(2, [(1, 1, -9), (1, 0, -9), (0, 1, 4), (0, 1, 3)])
+  expect cheapest(problem).edges == [none, 3]
+}
+
+test "a total may be too large for an Int" {
+  cost = each(Int.min_value(), Int.max_value())
+  expect cheapest(from_zero(3, [(0, 1, cost), (1, 2, cost), (2, 1, cost)])).total == i128(cost) * 2
+}
+
+test "all the unreachable nodes are named, and no others" {
+  problem = from_zero(5, [(0, 1, 9), (2, 1, 1), (2, 3, 1), (3, 2, 1)])
+  expect cheapest(problem) fails NoTree.unreachable([2, 3, 4])
+}
+
+test "a node that isn't there is refused" {
+  node = each(-1, 2, Int.max_value())
+  expect cheapest(from_zero(2, [(0, 1, 1), (node, 1, 1)])) fails Invalid.edge_leaves_graph(1)
+  expect cheapest(from_zero(2, [(0, node, 1)])) fails Invalid.edge_leaves_graph(0)
+  expect cheapest(Problem {
+    node_count: 2,
+    edges: [],
+    roots: :fixed(node),
+  }) fails Invalid.no_such_root(node)
+}

@@ -1,0 +1,60 @@
+// Restates a problem in the one form that the solver knows. An extra node, the top, is the only
+// root, and being a root of the problem means hanging from the top.
+
+import ../arborescence { Problem }
+
+// One way for the node `to` to get a parent.
+pub data Arc { from: Size, to: Size, cost: i128 }
+
+// The problem's nodes are the numbers below `top`. There's a slot in `arcs` for each edge, followed
+// by one for each node's arc from the top. A slot is empty if no tree may use it.
+pub data Choices { top: Size, arcs: List<Arc?> }
+
+pub fn Choices.of(problem: Problem) -> Choices {
+  top = problem.node_count
+  var arcs = List<Arc?>()
+  for edge in problem.edges {
+    is_usable = edge.from != edge.to
+    arcs.push(if is_usable { Arc { from: edge.from, to: edge.to, cost: edge.cost } } else { none })
+  }
+
+  for node in 0..top {
+    arcs.push(
+      if problem.roots == :fixed(node) { Arc { from: top, to: node, cost: 0 } } else { none }
+    )
+  }
+
+  Choices { top, arcs }
+}
+
+pub fn Choices.arc(self, slot: Int) -> Arc { @arcs[slot] else panic("only usable arcs are picked") }
+
+// Turns the slot that each node picked into the problem's edge, or none for a root.
+pub fn Choices.edges_of(self, picks: [Int]) -> List<Int?> {
+  picks.map(slot => if slot < @arcs.size - @top { some(slot) } else { none })
+}
+
+// Returns the nodes that no path from the top leads to, in order.
+pub fn Choices.unreachable_nodes(self) -> List<Int> {
+  var targets = List.filled(@top + 1, List<Int>())
+  for slot in @arcs {
+    if slot is some(arc) { targets[arc.from].push(arc.to) }
+  }
+
+  var is_reached = List.filled(@top, false), pending: List<Int> = [@top]
+  while pending.pop() is some(node) {
+    for target in targets[node] {
+      if not is_reached[target] {
+        is_reached[target] = true
+        pending.push(target)
+      }
+    }
+  }
+
+  var nodes = List<Int>()
+  for node in 0..@top {
+    if not is_reached[node] { nodes.push(node) }
+  }
+
+  nodes
+}

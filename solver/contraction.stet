@@ -1,0 +1,166 @@
+// Edmonds' algorithm, with Tarjan's heaps.
+//
+// A group is a single node, or a loop of smaller groups. Each group picks the cheapest arc that
+// enters it, and pays for it by taking that cost off all the arcs that enter it. When the picks
+// close a loop, the loop becomes a new group, which picks in its turn.
+
+import ./choices { Choices }
+
+// Each list has an item for each group. The nodes come first, then the top, and then the loops,
+// each after its members.
+pub data Contraction {
+  top: Size,
+  owners: List<Int>,   // The loop that a group is a member of, or else the top.
+  picks: List<Pick?>,  // Only the top has none.
+}
+
+// The arc that a group picked, the node that it leads to, and what was left of its cost.
+pub data Pick { slot: Size, from: Size, to: Size, cost: i128 }
+
+// Every node has to be reachable from the top.
+pub fn Contraction.of(choices: Choices) -> Contraction {
+  top = choices.top
+  var search = Search.new(choices)
+  for node in 0..top {
+    if search.progress[node] is :waiting { search.attach(choices, node) }
+  }
+
+  Contraction { top, owners: take search.owners, picks: take search.picks }
+}
+
+// Reopens the loops from the outside in, and returns the slot of each node's arc. The arc that
+// enters a loop replaces the pick of the member that it leads to, and the others keep theirs.
+pub fn Contraction.reopen(self) -> List<Int> {
+  var slots = List.filled(@top, 0), is_entered = List.filled(@picks.size, false)
+  for group, picked in reverse @picks {
+    if is_entered[group] { continue }
+    pick = picked else continue
+    slots[pick.to] = pick.slot
+    var inner: Int = pick.to
+    while inner != group {
+      is_entered[inner] = true
+      inner = @owners[inner]
+    }
+  }
+
+  slots
+}
+
+type Progress = waiting | on_path | attached
+
+// The lists are indexed by group, as a Contraction's are.
+type Search {
+  top: Size,
+  owners: List<Int>,
+  picks: List<Pick?>,
+  shortcuts: List<Int>,  // A loop that holds the group, or the group itself if there's none.
+  progress: List<Progress>,
+  offers: List<Offers>,
+}
+
+fn Search.new(choices: Choices) -> Search {
+  top = choices.top
+  var incoming = List.filled(top + 1, List<Offer>())
+  for slot, usable in choices.arcs {
+    if usable is some(arc) {
+      incoming[arc.to].push(Offer { slot, from: arc.from, cost: arc.cost })
+    }
+  }
+
+  var search = Search { top, owners: [], picks: [], shortcuts: [], progress: [], offers: [] }
+  for offers in take incoming {
+    search.add_group(Offers { heap: Heap.of(offers, is_cheaper) })
+  }
+
+  search.progress[top] = :attached
+  search
+}
+
+fn Search.add_group(edit self, take offers: Offers) {
+  @shortcuts.push(@owners.size)
+  @owners.push(@top)
+  @picks.push(none)
+  @progress.push(:waiting)
+  @offers.push(offers)
+}
+
+// Follows picks backward from a node, contracting each loop that they close, until they come to a
+// group that already hangs from the top.
+fn Search.attach(edit self, choices: Choices, node: Int) {
+  var path = List<Int>(), group = node
+  while @progress[group] is not :attached {
+    if @progress[group] is :on_path { group = @contract(edit path, group) }
+    @progress[group] = :on_path
+    path.push(group)
+    group = @pick_arc(choices, group)
+  }
+
+  for member in path {
+    @progress[member] = :attached
+    @offers[member] = Offers {}
+  }
+}
+
+// Picks the cheapest arc that enters a group from outside, and returns the group that it comes
+// from.
+fn Search.pick_arc(edit self, choices: Choices, group: Int) -> Int {
+  loop {
+    offer = @offers[group].pop() else panic("every node is reachable from the top")
+    source = @outermost(offer.from)
+    if source != group {
+      @offers[group].discount += offer.cost
+      to = choices.arc(offer.slot).to
+      @picks[group] = Pick { slot: offer.slot, from: offer.from, to, cost: offer.cost }
+      return source
+    }
+  }
+}
+
+// Takes the groups from `first` onward off the path, and returns the loop that they make.
+fn Search.contract(edit self, edit path: List<Int>, first: Int) -> Int {
+  owner = @owners.size
+  var offers = Offers {}
+  while path.pop() is some(member) {
+    @owners[member] = owner
+    @shortcuts[member] = owner
+    offers.merge(replace(edit @offers[member], Offers {}))
+    if member == first { break }
+  }
+
+  @add_group(offers)
+  owner
+}
+
+// Returns the largest group that holds a node, and shortens the way there for next time.
+fn Search.outermost(edit self, node: Int) -> Int {
+  var group = node
+  while @shortcuts[group] != group {
+    @shortcuts[group] = @shortcuts[@shortcuts[group]]
+    group = @shortcuts[group]
+  }
+
+  group
+}
+
+type Offer { slot: Size, from: Size, cost: i128 }
+
+// The arcs that lead to a group's nodes. Each one costs `discount` less than the heap says, so that
+// they can all be made cheaper at once.
+type Offers { heap: Heap<Offer> = Heap(), discount: i128 = 0 }
+
+fn is_cheaper(a: Offer, b: Offer) -> Bool {
+  a.cost < b.cost or (a.cost == b.cost and a.slot < b.slot)
+}
+
+fn Offers.pop(edit self) -> Offer? {
+  offer = try @heap.pop(is_cheaper)
+  Offer { ..offer, cost: offer.cost - @discount }
+}
+
+// Moves the smaller heap into the larger, so that an arc moves about log m times at most.
+fn Offers.merge(edit self, take other: Offers) {
+  if other.heap.size > @heap.size { swap(edit self, edit other) }
+  for offer in other.heap.unordered() {
+    @heap.push(Offer { ..offer, cost: offer.cost - other.discount + @discount }, is_cheaper)
+  }
+}
