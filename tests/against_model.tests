@@ -1,0 +1,29 @@
+import arborescence { Problem, cheapest }
+import random
+import ./model
+import ./samples { random_problem }
+
+fn expect_agreement(problem: Problem) {
+  trees = model.all_trees(problem)
+  best = cheapest(problem) catch arborescence.NoTree(reason) {
+    expect trees.is_empty()
+    match reason {
+      :unreachable(nodes) => expect nodes == model.unreachable_nodes(problem)
+    }
+
+    return
+  }
+
+  expect trees.has(best)
+  expect best.total == trees[0].total
+}
+
+test "small problems get the answer that trying every tree gives" (seed: Int) {
+  var rng = random.new(seed)
+  for node_count in 1..=6 {
+    for _ in 0..5 {
+      edge_count = rng.below(4 * node_count)
+      expect_agreement(random_problem(edit rng, node_count, edge_count))
+    }
+  }
+}

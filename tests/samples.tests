@@ -1,0 +1,27 @@
+// Random problems for the other tests.
+
+import arborescence { Edge, Problem, Roots }
+import random { Rng }
+
+// Few different costs make ties, and the ends of Int's range would show an overflow.
+type Spread = tied | varied | extreme
+
+pub fn random_problem(edit rng: Rng, node_count: Size, edge_count: Size) -> Problem {
+  spread = Spread.all[rng.below(Spread.all.size)]
+  var edges = List<Edge>()
+  for _ in 0..edge_count {
+    from = rng.below(node_count)
+    to = rng.below(node_count)
+    edges.push(Edge { from, to, cost: random_cost(edit rng, spread) })
+  }
+
+  Problem { node_count, edges, roots: Roots.fixed(rng.below(node_count)) }
+}
+
+fn random_cost(edit rng: Rng, spread: Spread) -> Int {
+  match spread {
+    :tied => rng.between(-1, 1)
+    :varied => rng.between(-50, 50)
+    :extreme => [Int.min_value(), Int.min_value() + 1, 0, Int.max_value()][rng.below(4)]
+  }
+}
