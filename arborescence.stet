@@ -12,14 +12,25 @@ pub data Edge { from: Int, to: Int, cost: Int }
 
 // Which nodes may go without a parent.
 pub type Roots =
-  | fixed(Int)  // This node is the only root.
+  | fixed(Int)          // This node is the only root.
+  | priced(List<Int?>)  // Any nodes that have a price here, and each root adds its price.
 
 pub data Problem { node_count: Size, edges: List<Edge>, roots: Roots }
 
 pub data Tree {
   edges: List<Int?>,    // Each node's incoming edge, or none for a root.
   parents: List<Int?>,  // Each node's parent, or none for a root.
-  total: i128,          // The cost of the edges. It's exact, even if it's too large for an Int.
+  total: i128,          // The edges' costs and the roots' prices. It's exact, even beyond an Int.
+}
+
+// Returns the nodes that have no parent, in order.
+pub fn Tree.roots(self) -> List<Int> {
+  var roots = List<Int>()
+  for node, parent in @parents {
+    if parent is none { roots.push(node) }
+  }
+
+  roots
 }
 
 // Why a problem has no tree.
@@ -38,12 +49,14 @@ NoTree is Shown {
 pub type Invalid =
   | edge_leaves_graph(Int)  // An end of this edge isn't a node.
   | no_such_root(Int)
+  | wrong_price_count(Int)  // There are this many prices, and not one for each node.
 
 Invalid is Shown {
   fn text(self) -> Text {
     match self {
       :edge_leaves_graph(edge) => "an end of edge {edge} isn't a node"
       :no_such_root(node) => "the root {node} isn't a node"
+      :wrong_price_count(count) => "there are {count} prices, and not one for each node"
     }
   }
 }
@@ -59,12 +72,24 @@ pub fn cheapest(problem: Problem) -> Tree fails Invalid | NoTree {
 
 fn Problem.tree_of(self, take edges: List<Int?>) -> Tree {
   var total = i128(0)
-  for incoming in edges {
-    if incoming is some(edge) { total += @edges[edge].cost }
+  for node, incoming in edges {
+    total += if incoming is some(edge) {
+      @edges[edge].cost
+    } else {
+      @price(node) else panic("a root has a price")
+    }
   }
 
   parents = edges.map(incoming => incoming.map(edge => @edges[edge].from))
   Tree { edges, parents, total }
+}
+
+// What it costs to make a node a root, or none if it can't be one.
+internal fn Problem.price(self, node: Int) -> Int? {
+  match @roots {
+    :fixed(root) => if node == root { 0 } else { none }
+    :priced(prices) => prices[node]
+  }
 }
 
 fn Problem.has_node(self, node: Int) -> Bool { 0 <= node < @node_count }
@@ -76,5 +101,6 @@ fn Problem.validate(self) fails Invalid {
 
   match @roots {
     :fixed(root) => if not @has_node(root) { fail :no_such_root(root) }
+    :priced(prices) => if prices.size != @node_count { fail :wrong_price_count(prices.size) }
   }
 }

@@ -42,3 +42,29 @@ test "a node that isn't there is refused" {
     roots: :fixed(node),
   }) fails Invalid.no_such_root(node)
 }
+
+test "a node becomes a root when that costs less than its edge" {
+  edges = edges_of([(0, 1, 3), (1, 2, 8), (2, 3, 1), (3, 2, 1)])
+  forest = cheapest(Problem { node_count: 4, edges, roots: :priced([5, 5, 6, 5]) })
+  expect forest == Tree { edges: [none, 0, 3, none], parents: [none, 0, 3, none], total: 14 }
+  expect forest.roots() == [0, 3]
+}
+
+test "a node with no price is never a root" {
+  edges = edges_of([(0, 1, 99)])
+  expect cheapest(Problem { node_count: 2, edges, roots: :priced([1, none]) }).total == 100
+  expect cheapest(Problem {
+    node_count: 2,
+    edges,
+    roots: :priced([none, 1]),
+  }) fails NoTree.unreachable([0])
+}
+
+test "there has to be a price for each node" {
+  count = each(0, 1, 3)
+  expect cheapest(Problem {
+    node_count: 2,
+    edges: [],
+    roots: :priced(List.filled(count, some(1))),
+  }) fails Invalid.wrong_price_count(count)
+}

@@ -19,9 +19,7 @@ pub fn Choices.of(problem: Problem) -> Choices {
   }
 
   for node in 0..top {
-    arcs.push(
-      if problem.roots == :fixed(node) { Arc { from: top, to: node, cost: 0 } } else { none }
-    )
+    arcs.push(problem.price(node).map(price => Arc { from: top, to: node, cost: price }))
   }
 
   Choices { top, arcs }

@@ -36,6 +36,7 @@ fn as_tree(problem: Problem, edges: [Int?]) -> Tree? {
 fn price(problem: Problem, node: Int) -> Int? {
   match problem.roots {
     :fixed(root) => if node == root { 0 } else { none }
+    :priced(prices) => prices[node]
   }
 }
 

@@ -15,7 +15,18 @@ pub fn random_problem(edit rng: Rng, node_count: Size, edge_count: Size) -> Prob
     edges.push(Edge { from, to, cost: random_cost(edit rng, spread) })
   }
 
-  Problem { node_count, edges, roots: Roots.fixed(rng.below(node_count)) }
+  roots = random_roots(edit rng, node_count, spread)
+  Problem { node_count, edges, roots }
+}
+
+fn random_roots(edit rng: Rng, node_count: Size, spread: Spread) -> Roots {
+  if rng.chance(0.5) { return :fixed(rng.below(node_count)) }
+  var prices = List<Int?>()
+  for _ in 0..node_count {
+    prices.push(if rng.chance(0.6) { random_cost(edit rng, spread) } else { none })
+  }
+
+  :priced(prices)
 }
 
 fn random_cost(edit rng: Rng, spread: Spread) -> Int {
