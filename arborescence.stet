@@ -13,6 +13,7 @@ pub data Edge { from: Int, to: Int, cost: Int }
 // Which nodes may go without a parent.
 pub type Roots =
   | fixed(Int)          // This node is the only root.
+  | free                // There's one root, which is whichever node gives the lowest total.
   | priced(List<Int?>)  // Any nodes that have a price here, and each root adds its price.
 
 pub data Problem { node_count: Size, edges: List<Edge>, roots: Roots }
@@ -36,11 +37,14 @@ pub fn Tree.roots(self) -> List<Int> {
 // Why a problem has no tree.
 pub type NoTree =
   | unreachable(List<Int>)  // No path leads from a root to these nodes.
+  // Nothing leads into any of these groups of nodes from outside.
+  | no_common_root(List<List<Int>>)
 
 NoTree is Shown {
   fn text(self) -> Text {
     match self {
       :unreachable(nodes) => "no root can reach the nodes {nodes}"
+      :no_common_root(groups) => "each of the groups {groups} would need its own root"
     }
   }
 }
@@ -67,7 +71,13 @@ pub fn cheapest(problem: Problem) -> Tree fails Invalid | NoTree {
   choices = Choices.of(problem)
   unreachable = choices.unreachable_nodes()
   if not unreachable.is_empty() { fail NoTree.unreachable(unreachable) }
-  problem.tree_of(choices.edges_of(Contraction.of(choices).reopen()))
+  contraction = Contraction.of(choices)
+  tree = problem.tree_of(choices.edges_of(contraction.reopen()))
+  if problem.roots is :free and tree.roots().size > 1 {
+    fail NoTree.no_common_root(contraction.root_groups())
+  }
+
+  tree
 }
 
 fn Problem.tree_of(self, take edges: List<Int?>) -> Tree {
@@ -88,6 +98,7 @@ fn Problem.tree_of(self, take edges: List<Int?>) -> Tree {
 internal fn Problem.price(self, node: Int) -> Int? {
   match @roots {
     :fixed(root) => if node == root { 0 } else { none }
+    :free => 0
     :priced(prices) => prices[node]
   }
 }
@@ -101,6 +112,7 @@ fn Problem.validate(self) fails Invalid {
 
   match @roots {
     :fixed(root) => if not @has_node(root) { fail :no_such_root(root) }
+    :free => {}
     :priced(prices) => if prices.size != @node_count { fail :wrong_price_count(prices.size) }
   }
 }

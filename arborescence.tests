@@ -68,3 +68,29 @@ test "there has to be a price for each node" {
     roots: :priced(List.filled(count, some(1))),
   }) fails Invalid.wrong_price_count(count)
 }
+
+fn from_anywhere(node_count: Size, rows: [(Int, Int, Int)]) -> Problem {
+  Problem { node_count, edges: edges_of(rows), roots: :free }
+}
+
+test "a free root is the one that gives the lowest total" {
+  tree = cheapest(from_anywhere(3, [(0, 1, 2), (1, 2, 7), (2, 0, 3)]))
+  expect tree.roots() == [2] and tree.total == 5
+}
+
+test "a free root stays single, however much a second one would save" {
+  high = Int.max_value()
+  low = Int.min_value()
+  rows = [(0, 1, high), (1, 2, high), (2, 3, high), (3, 2, low), (2, 1, low)]
+  expect cheapest(from_anywhere(4, rows)).roots() == [0]
+}
+
+test "when no node reaches all the others, the groups that need a root are named" {
+  problem = from_anywhere(5, [(0, 3, 1), (3, 0, 1), (3, 1, 1), (2, 1, 1)])
+  expect cheapest(problem) fails NoTree.no_common_root([[0, 3], [2], [4]])
+}
+
+test "a graph with no nodes has the empty tree" {
+  problem = Problem { node_count: 0, edges: [], roots: each(Roots.free, Roots.priced([])) }
+  expect cheapest(problem) == Tree { edges: [], parents: [], total: 0 }
+}

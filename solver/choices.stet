@@ -18,11 +18,18 @@ pub fn Choices.of(problem: Problem) -> Choices {
     arcs.push(if is_usable { Arc { from: edge.from, to: edge.to, cost: edge.cost } } else { none })
   }
 
+  penalty = root_penalty(problem)
   for node in 0..top {
-    arcs.push(problem.price(node).map(price => Arc { from: top, to: node, cost: price }))
+    arcs.push(problem.price(node).map(price => Arc { from: top, to: node, cost: penalty + price }))
   }
 
   Choices { top, arcs }
+}
+
+// The solver can't limit the number of roots. So a free root costs more than the edges of any two
+// trees can differ by, and there's a second one only if no node reaches all the others.
+fn root_penalty(problem: Problem) -> i128 {
+  if problem.roots is :free { (i128(problem.node_count) + 1) * (1 << 64) } else { 0 }
 }
 
 pub fn Choices.arc(self, slot: Int) -> Arc { @arcs[slot] else panic("only usable arcs are picked") }

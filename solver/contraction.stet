@@ -46,6 +46,21 @@ pub fn Contraction.reopen(self) -> List<Int> {
   slots
 }
 
+// Returns the nodes of each outermost group that hangs straight from the top, in order.
+pub fn Contraction.root_groups(self) -> List<List<Int>> {
+  var outermost = List.filled_by(@owners.size, group => group)
+  for group, owner in reverse @owners {
+    if owner != @top { outermost[group] = outermost[owner] }
+  }
+
+  var members = Map<Int, List<Int>>()
+  for node, group in outermost[..@top] {
+    if @picks[group]?.from == @top { members.get_or_insert(group, []).push(node) }
+  }
+
+  members.values()
+}
+
 type Progress = waiting | on_path | attached
 
 // The lists are indexed by group, as a Contraction's are.

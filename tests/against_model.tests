@@ -9,6 +9,7 @@ fn expect_agreement(problem: Problem) {
     expect trees.is_empty()
     match reason {
       :unreachable(nodes) => expect nodes == model.unreachable_nodes(problem)
+      :no_common_root(groups) => expect groups.size > 1 and groups == model.sealed_groups(problem)
     }
 
     return

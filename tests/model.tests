@@ -20,6 +20,7 @@ pub fn all_trees(problem: Problem) -> List<Tree> {
 
 fn as_tree(problem: Problem, edges: [Int?]) -> Tree? {
   parents = edges.map(incoming => incoming.map(edge => problem.edges[edge].from))
+  if problem.roots is :free and parents.count(parent => parent is none) > 1 { return none }
   var total = i128(0)
   for node, incoming in edges {
     if not ends_at_root(parents, node) { return none }
@@ -36,6 +37,7 @@ fn as_tree(problem: Problem, edges: [Int?]) -> Tree? {
 fn price(problem: Problem, node: Int) -> Int? {
   match problem.roots {
     :fixed(root) => if node == root { 0 } else { none }
+    :free => 0
     :priced(prices) => prices[node]
   }
 }
@@ -47,7 +49,7 @@ fn ends_at_root(parents: [Int?], start: Int) -> Bool {
 }
 
 // Returns the nodes that some path from one of the starts leads to, and the starts themselves.
-pub fn reached_from(problem: Problem, starts: [Int]) -> Set<Int> {
+fn reached_from(problem: Problem, starts: [Int]) -> Set<Int> {
   var reached = Set.of(starts)
   for _ in 0..problem.node_count {
     for edge in problem.edges {
@@ -58,9 +60,22 @@ pub fn reached_from(problem: Problem, starts: [Int]) -> Set<Int> {
   reached
 }
 
-pub fn nodes(problem: Problem) -> List<Int> { List.filled_by(problem.node_count, node => node) }
+fn nodes(problem: Problem) -> List<Int> { List.filled_by(problem.node_count, node => node) }
 
 pub fn unreachable_nodes(problem: Problem) -> List<Int> {
   reached = reached_from(problem, nodes(problem).filter(node => price(problem, node) is not none))
   nodes(problem).filter(node => not reached.has(node))
+}
+
+// Returns the smallest groups that can't be reached from outside. A node is in one if it reaches
+// every node that reaches it.
+pub fn sealed_groups(problem: Problem) -> List<List<Int>> {
+  reach = nodes(problem).map(node => reached_from(problem, [node]))
+  var groups = List<List<Int>>()
+  for node in nodes(problem) {
+    sources = nodes(problem).filter(source => reach[source].has(node))
+    if sources.all(source => reach[node].has(source)) { groups.push_unique(sources) }
+  }
+
+  groups
 }

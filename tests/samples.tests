@@ -20,7 +20,8 @@ pub fn random_problem(edit rng: Rng, node_count: Size, edge_count: Size) -> Prob
 }
 
 fn random_roots(edit rng: Rng, node_count: Size, spread: Spread) -> Roots {
-  if rng.chance(0.5) { return :fixed(rng.below(node_count)) }
+  if rng.below(3) == 0 { return :free }
+  if rng.below(2) == 0 { return :fixed(rng.below(node_count)) }
   var prices = List<Int?>()
   for _ in 0..node_count {
     prices.push(if rng.chance(0.6) { random_cost(edit rng, spread) } else { none })
