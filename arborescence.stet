@@ -16,7 +16,13 @@ pub type Roots =
   | free                // There's one root, which is whichever node gives the lowest total.
   | priced(List<Int?>)  // Any nodes that have a price here, and each root adds its price.
 
-pub data Problem { node_count: Size, edges: List<Edge>, roots: Roots }
+pub data Problem {
+  node_count: Size,
+  edges: List<Edge>,
+  roots: Roots,
+  required: List<Int> = [],   // The edges that the tree has to have.
+  forbidden: List<Int> = [],  // The edges that it can't have.
+}
 
 pub data Tree {
   edges: List<Int?>,    // Each node's incoming edge, or none for a root.
@@ -34,17 +40,31 @@ pub fn Tree.roots(self) -> List<Int> {
   roots
 }
 
-// Why a problem has no tree.
+// Why a problem has no tree. A path can't use a forbidden edge, or one that a required edge to the
+// same node displaces.
 pub type NoTree =
-  | unreachable(List<Int>)  // No path leads from a root to these nodes.
-  // Nothing leads into any of these groups of nodes from outside.
+  // No path leads to these nodes from any node that may be a root.
+  | unreachable(List<Int>)
+  // The root is free, but no path leads into any of these groups of nodes from outside it.
   | no_common_root(List<List<Int>>)
+  | clash(Clash)
+
+// Required edges that no tree can have.
+pub type Clash =
+  | also_forbidden(Int)
+  | enters_root(Int)       // It leads to the fixed root.
+  | same_target(Int, Int)  // They lead to the same node.
+  | cycle(List<Int>)       // They form a loop. Each begins where the next one ends.
 
 NoTree is Shown {
   fn text(self) -> Text {
     match self {
       :unreachable(nodes) => "no root can reach the nodes {nodes}"
       :no_common_root(groups) => "each of the groups {groups} would need its own root"
+      :clash(:also_forbidden(edge)) => "the required edge {edge} is also forbidden"
+      :clash(:enters_root(edge)) => "the required edge {edge} leads to the root"
+      :clash(:same_target(a, b)) => "the required edges {a} and {b} lead to the same node"
+      :clash(:cycle(edges)) => "the required edges {edges} form a loop"
     }
   }
 }
@@ -52,6 +72,7 @@ NoTree is Shown {
 // The problem refers to a node or an edge that it doesn't have.
 pub type Invalid =
   | edge_leaves_graph(Int)  // An end of this edge isn't a node.
+  | no_such_edge(Int)       // This number is required or forbidden, but isn't an edge.
   | no_such_root(Int)
   | wrong_price_count(Int)  // There are this many prices, and not one for each node.
 
@@ -59,6 +80,7 @@ Invalid is Shown {
   fn text(self) -> Text {
     match self {
       :edge_leaves_graph(edge) => "an end of edge {edge} isn't a node"
+      :no_such_edge(edge) => "there's no edge {edge} to require or forbid"
       :no_such_root(node) => "the root {node} isn't a node"
       :wrong_price_count(count) => "there are {count} prices, and not one for each node"
     }
@@ -108,6 +130,10 @@ fn Problem.has_node(self, node: Int) -> Bool { 0 <= node < @node_count }
 fn Problem.validate(self) fails Invalid {
   if @edges.find_where(edge => not (@has_node(edge.from) and @has_node(edge.to))) is some(edge) {
     fail :edge_leaves_graph(edge)
+  }
+
+  for edge in @required + @forbidden {
+    if not 0 <= edge < @edges.size { fail :no_such_edge(edge) }
   }
 
   match @roots {

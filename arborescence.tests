@@ -94,3 +94,48 @@ test "a graph with no nodes has the empty tree" {
   problem = Problem { node_count: 0, edges: [], roots: each(Roots.free, Roots.priced([])) }
   expect cheapest(problem) == Tree { edges: [], parents: [], total: 0 }
 }
+
+// The best tree has edges 0 and 2.
+fn triangle(take required: List<Int>, take forbidden: List<Int>) -> Problem {
+  rows = [(0, 1, 1), (0, 2, 5), (1, 2, 1), (2, 1, 3), (1, 0, 1), (2, 2, 0)]
+  Problem { ..from_zero(3, rows), required, forbidden }
+}
+
+test "a required edge is used and a forbidden one isn't" {
+  expect cheapest(triangle([], [])).edges == [none, 0, 2]
+  expect cheapest(triangle([3, 3], [])).edges == [none, 3, 1]
+  expect cheapest(triangle([], [2, 2])).edges == [none, 0, 1]
+}
+
+test "a node with a required edge isn't a root, however low its price" {
+  roots = each(Roots.free, Roots.priced([-99, 0, 0]))
+  expect cheapest(Problem { ..triangle([4], []), roots }).parents[0] == 1
+}
+
+test "required edges that clash are named" {
+  expect cheapest(triangle([0, 2], [2])) fails NoTree.clash(:also_forbidden(2))
+  expect cheapest(triangle([2, 4], [])) fails NoTree.clash(:enters_root(4))
+  expect cheapest(triangle([0, 1, 2], [])) fails NoTree.clash(:same_target(1, 2))
+  expect cheapest(triangle([2, 3], [])) fails NoTree.clash(:cycle([3, 2]))
+  expect cheapest(triangle([0, 5], [])) fails NoTree.clash(:cycle([5]))
+}
+
+test "a required edge that only hangs from a loop isn't named with it" {
+  edges = edges_of([(1, 0, 1), (2, 1, 1), (3, 2, 1), (1, 3, 1)])
+  expect cheapest(Problem {
+    node_count: 4,
+    edges,
+    roots: :free,
+    required: [0, 1, 2, 3],
+  }) fails NoTree.clash(:cycle([1, 2, 3]))
+}
+
+test "a required edge can cut nodes off, by displacing the only way in" {
+  expect cheapest(triangle([3], [1])) fails NoTree.unreachable([1, 2])
+}
+
+test "an edge that isn't there can't be required or forbidden" {
+  edge = each(-1, 6)
+  expect cheapest(triangle([edge], [])) fails Invalid.no_such_edge(edge)
+  expect cheapest(triangle([], [edge])) fails Invalid.no_such_edge(edge)
+}

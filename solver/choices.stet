@@ -2,6 +2,7 @@
 // root, and being a root of the problem means hanging from the top.
 
 import ../arborescence { Problem }
+import ./constraints { Constraints }
 
 // One way for the node `to` to get a parent.
 pub data Arc { from: Size, to: Size, cost: i128 }
@@ -10,17 +11,21 @@ pub data Arc { from: Size, to: Size, cost: i128 }
 // by one for each node's arc from the top. A slot is empty if no tree may use it.
 pub data Choices { top: Size, arcs: List<Arc?> }
 
+// An edge is required by leaving out every other arc to its node. Fails if required edges clash.
 pub fn Choices.of(problem: Problem) -> Choices {
+  Constraints { is_forbidden, pinned } = Constraints.of(problem)
   top = problem.node_count
   var arcs = List<Arc?>()
-  for edge in problem.edges {
-    is_usable = edge.from != edge.to
+  for index, edge in problem.edges {
+    is_displaced = pinned[edge.to] is some(required) and required != index
+    is_usable = edge.from != edge.to and not is_forbidden[index] and not is_displaced
     arcs.push(if is_usable { Arc { from: edge.from, to: edge.to, cost: edge.cost } } else { none })
   }
 
   penalty = root_penalty(problem)
   for node in 0..top {
-    arcs.push(problem.price(node).map(price => Arc { from: top, to: node, cost: penalty + price }))
+    price = if pinned[node] is none { problem.price(node) } else { none }
+    arcs.push(price.map(cost => Arc { from: top, to: node, cost: cost + penalty }))
   }
 
   Choices { top, arcs }

@@ -1,7 +1,7 @@
 import arborescence { Problem, cheapest }
 import random
 import ./model
-import ./samples { random_problem }
+import ./samples { constrain, random_problem }
 
 fn expect_agreement(problem: Problem) {
   trees = model.all_trees(problem)
@@ -10,6 +10,7 @@ fn expect_agreement(problem: Problem) {
     match reason {
       :unreachable(nodes) => expect nodes == model.unreachable_nodes(problem)
       :no_common_root(groups) => expect groups.size > 1 and groups == model.sealed_groups(problem)
+      :clash(clash) => expect model.is_real(problem, clash)
     }
 
     return
@@ -24,7 +25,10 @@ test "small problems get the answer that trying every tree gives" (seed: Int) {
   for node_count in 1..=6 {
     for _ in 0..5 {
       edge_count = rng.below(4 * node_count)
-      expect_agreement(random_problem(edit rng, node_count, edge_count))
+      var problem = random_problem(edit rng, node_count, edge_count)
+      expect_agreement(problem)
+      constrain(edit rng, edit problem)
+      expect_agreement(problem)
     }
   }
 }

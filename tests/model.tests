@@ -1,7 +1,7 @@
 // A slow model, written from the spec's words. It tries every way of giving each node an incoming
 // edge or none, and shares no code with the package.
 
-import arborescence { Problem, Tree }
+import arborescence { Clash, Problem, Tree }
 
 // Returns every permitted tree, cheapest first.
 pub fn all_trees(problem: Problem) -> List<Tree> {
@@ -21,6 +21,8 @@ pub fn all_trees(problem: Problem) -> List<Tree> {
 fn as_tree(problem: Problem, edges: [Int?]) -> Tree? {
   parents = edges.map(incoming => incoming.map(edge => problem.edges[edge].from))
   if problem.roots is :free and parents.count(parent => parent is none) > 1 { return none }
+  if problem.required.any(edge => not edges.has(edge)) { return none }
+  if problem.forbidden.any(edge => edges.has(edge)) { return none }
   var total = i128(0)
   for node, incoming in edges {
     if not ends_at_root(parents, node) { return none }
@@ -52,18 +54,26 @@ fn ends_at_root(parents: [Int?], start: Int) -> Bool {
 fn reached_from(problem: Problem, starts: [Int]) -> Set<Int> {
   var reached = Set.of(starts)
   for _ in 0..problem.node_count {
-    for edge in problem.edges {
-      if reached.has(edge.from) { reached.add(edge.to) }
+    for index, edge in problem.edges {
+      is_allowed = not problem.forbidden.has(index)
+        and required_into(problem, edge.to).all(other => other == index)
+      if is_allowed and reached.has(edge.from) { reached.add(edge.to) }
     }
   }
 
   reached
 }
 
+fn required_into(problem: Problem, node: Int) -> List<Int> {
+  problem.required.filter(edge => problem.edges[edge].to == node)
+}
+
 fn nodes(problem: Problem) -> List<Int> { List.filled_by(problem.node_count, node => node) }
 
 pub fn unreachable_nodes(problem: Problem) -> List<Int> {
-  reached = reached_from(problem, nodes(problem).filter(node => price(problem, node) is not none))
+  may_be_root = nodes(problem)
+    .filter(node => price(problem, node) is not none and required_into(problem, node).is_empty())
+  reached = reached_from(problem, may_be_root)
   nodes(problem).filter(node => not reached.has(node))
 }
 
@@ -78,4 +88,22 @@ pub fn sealed_groups(problem: Problem) -> List<List<Int>> {
   }
 
   groups
+}
+
+// Whether the edges are required, and clash in the way that's named.
+pub fn is_real(problem: Problem, clash: Clash) -> Bool {
+  edges = problem.edges
+  match clash {
+    :also_forbidden(edge) => problem.required.has(edge) and problem.forbidden.has(edge)
+    :enters_root(edge) => problem.required.has(edge) and problem.roots == :fixed(edges[edge].to)
+    :same_target(a, b) =>
+      a != b and [a, b].all(edge => required_into(problem, edges[a].to).has(edge))
+    :cycle(members) => {
+      sources = members.map(edge => edges[edge].from)
+      targets = members.map(edge => edges[edge].to)
+      members.all(edge => problem.required.has(edge))
+        and Set.of(targets).size == members.size
+        and sources == targets[1..] + targets[..1]
+    }
+  }
 }

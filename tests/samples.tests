@@ -19,6 +19,13 @@ pub fn random_problem(edit rng: Rng, node_count: Size, edge_count: Size) -> Prob
   Problem { node_count, edges, roots }
 }
 
+// Requires and forbids a few edges, with no care for whether they clash.
+pub fn constrain(edit rng: Rng, edit problem: Problem) {
+  if problem.edges.is_empty() { return }
+  for _ in 0..rng.below(4) { problem.required.push(rng.below(problem.edges.size)) }
+  for _ in 0..rng.below(3) { problem.forbidden.push(rng.below(problem.edges.size)) }
+}
+
 fn random_roots(edit rng: Rng, node_count: Size, spread: Spread) -> Roots {
   if rng.below(3) == 0 { return :free }
   if rng.below(2) == 0 { return :fixed(rng.below(node_count)) }

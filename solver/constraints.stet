@@ -1,0 +1,56 @@
+// Works out which edges the required and forbidden ones leave usable.
+
+import ../arborescence { NoTree, Problem }
+
+pub data Constraints {
+  is_forbidden: List<Bool>,  // For each edge.
+  pinned: List<Int?>,        // For each node, the required edge that leads to it.
+}
+
+// Fails with the first clash that it finds.
+pub fn Constraints.of(problem: Problem) -> Constraints {
+  var is_forbidden = List.filled(problem.edges.size, false)
+  for edge in problem.forbidden { is_forbidden[edge] = true }
+
+  var pinned: List<Int?> = List.filled(problem.node_count, none)
+  for edge in problem.required {
+    node = problem.edges[edge].to
+    if is_forbidden[edge] { fail NoTree.clash(:also_forbidden(edge)) }
+    if problem.roots == :fixed(node) { fail NoTree.clash(:enters_root(edge)) }
+    if pinned[node] is some(other) and other != edge {
+      fail NoTree.clash(:same_target(other, edge))
+    }
+
+    pinned[node] = edge
+  }
+
+  if find_cycle(problem, pinned) is some(edges) { fail NoTree.clash(:cycle(edges)) }
+  Constraints { is_forbidden, pinned }
+}
+
+// Returns the edges of a loop among the required ones, each followed by the one that leads to it.
+fn find_cycle(problem: Problem, pinned: [Int?]) -> List<Int>? {
+  start = try find_node_on_cycle(problem, pinned)
+  var edges = List<Int>(), node = start
+  loop {
+    edge = pinned[node] else panic("a node on a loop has a required edge")
+    edges.push(edge)
+    node = problem.edges[edge].from
+    if node == start { return edges }
+  }
+}
+
+fn find_node_on_cycle(problem: Problem, pinned: [Int?]) -> Size? {
+  var first_walk: List<Int?> = List.filled(pinned.size, none)
+  for start in 0..pinned.size {
+    var node: Size = start
+    while first_walk[node] is none and pinned[node] is some(edge) {
+      first_walk[node] = start
+      node = problem.edges[edge].from
+    }
+
+    if first_walk[node] == start { return node }
+  }
+
+  none
+}
