@@ -5,7 +5,7 @@
 pub module
 
 import ./solver/choices { Choices }
-import ./solver/contraction { Contraction }
+import ./solver/solution { Solution }
 
 // Lets `from` be the parent of `to`. The cost may be negative.
 pub data Edge { from: Int, to: Int, cost: Int }
@@ -39,6 +39,9 @@ pub fn Tree.roots(self) -> List<Int> {
 
   roots
 }
+
+// The runner-up may tie with the best tree. It's none if no other tree is permitted.
+pub data BestTwo { best: Tree, runner_up: Tree? }
 
 // Why a problem has no tree. A path can't use a forbidden edge, or one that a required edge to the
 // same node displaces.
@@ -89,17 +92,37 @@ Invalid is Shown {
 
 // Returns a tree with the lowest total.
 pub fn cheapest(problem: Problem) -> Tree fails Invalid | NoTree {
-  problem.validate()
-  choices = Choices.of(problem)
+  (choices, solution) = problem.solve()
+  problem.tree_of(choices.edges_of(solution.slots))
+}
+
+// Returns the tree that `cheapest` does, and the cheapest one that differs from it in any edge.
+pub fn best_two(problem: Problem) -> BestTwo fails Invalid | NoTree {
+  (choices, solution) = problem.solve()
+  best = problem.tree_of(choices.edges_of(solution.slots))
+  slots = solution.runner_up(choices) else return BestTwo { best, runner_up: none }
+  edges = choices.edges_of(slots)
+  BestTwo {
+    best,
+    runner_up: if problem.has_too_many_roots(edges) { none } else { problem.tree_of(edges) },
+  }
+}
+
+fn Problem.solve(self) -> (Choices, Solution) {
+  @validate()
+  choices = Choices.of(self)
   unreachable = choices.unreachable_nodes()
   if not unreachable.is_empty() { fail NoTree.unreachable(unreachable) }
-  contraction = Contraction.of(choices)
-  tree = problem.tree_of(choices.edges_of(contraction.reopen()))
-  if problem.roots is :free and tree.roots().size > 1 {
-    fail NoTree.no_common_root(contraction.root_groups())
+  solution = Solution.of(choices)
+  if @has_too_many_roots(choices.edges_of(solution.slots)) {
+    fail NoTree.no_common_root(solution.contraction.root_groups(choices))
   }
 
-  tree
+  (choices, solution)
+}
+
+fn Problem.has_too_many_roots(self, edges: [Int?]) -> Bool {
+  @roots is :free and edges.count(edge => edge is none) > 1
 }
 
 fn Problem.tree_of(self, take edges: List<Int?>) -> Tree {

@@ -139,3 +139,28 @@ test "an edge that isn't there can't be required or forbidden" {
   expect cheapest(triangle([edge], [])) fails Invalid.no_such_edge(edge)
   expect cheapest(triangle([], [edge])) fails Invalid.no_such_edge(edge)
 }
+
+test "the runner-up may turn a whole path round" {
+  rows = [(0, 1, 9), (1, 2, 1), (2, 3, 1), (0, 3, 10), (3, 2, 1), (2, 1, 1)]
+  two = best_two(from_zero(4, rows))
+  expect two.best.parents == [none, 0, 1, 2] and two.best.total == 11
+  expect two.runner_up == Tree { edges: [none, 5, 4, 3], parents: [none, 2, 3, 0], total: 12 }
+}
+
+test "a parallel edge at the same cost makes a runner-up that ties" {
+  two = best_two(from_zero(2, [(0, 1, 4), (0, 1, 4)]))
+  expect two.best.edges == [none, 0]
+  expect two.runner_up == Tree { edges: [none, 1], parents: [none, 0], total: 4 }
+}
+
+test "the runner-up may have another root, but not a second free one" {
+  expect best_two(from_anywhere(2, [(0, 1, 1), (1, 0, 7)])).runner_up?.parents == [1, none]
+  expect best_two(from_anywhere(2, [(0, 1, Int.max_value())])).runner_up is none
+}
+
+test "the runner-up keeps to the required and forbidden edges" {
+  expect best_two(triangle([], [])).runner_up?.edges == [none, 0, 1]
+  expect best_two(triangle([2], [])).runner_up is none
+  expect best_two(triangle([], [1])).runner_up is none
+  expect best_two(triangle([2], [2])) fails NoTree.clash(:also_forbidden(2))
+}

@@ -10,12 +10,13 @@ import ./choices { Choices }
 // each after its members.
 pub data Contraction {
   top: Size,
-  owners: List<Int>,   // The loop that a group is a member of, or else the top.
+  owners: List<Size>,  // The loop that a group is a member of, or else the top.
   picks: List<Pick?>,  // Only the top has none.
+  tolls: List<i128>,   // What was left of that arc's cost.
 }
 
-// The arc that a group picked, the node that it leads to, and what was left of its cost.
-pub data Pick { slot: Size, from: Size, to: Size, cost: i128 }
+// The arc that a group picked, and the node that it leads to.
+pub data Pick { slot: Size, to: Size }
 
 // Every node has to be reachable from the top.
 pub fn Contraction.of(choices: Choices) -> Contraction {
@@ -25,7 +26,12 @@ pub fn Contraction.of(choices: Choices) -> Contraction {
     if search.progress[node] is :waiting { search.attach(choices, node) }
   }
 
-  Contraction { top, owners: take search.owners, picks: take search.picks }
+  Contraction {
+    top,
+    owners: take search.owners,
+    picks: take search.picks,
+    tolls: take search.tolls,
+  }
 }
 
 // Reopens the loops from the outside in, and returns the slot of each node's arc. The arc that
@@ -46,8 +52,17 @@ pub fn Contraction.reopen(self) -> List<Int> {
   slots
 }
 
+// Like `reopen`, but the member of `owner` that holds the node `to` picks the arc in `slot`.
+pub fn Contraction.reopen_through(self, slot: Size, to: Size, owner: Size) -> List<Int> {
+  var member = to
+  while @owners[member] != owner { member = @owners[member] }
+  var changed = copy self
+  changed.picks[member] = Pick { slot, to }
+  changed.reopen()
+}
+
 // Returns the nodes of each outermost group that hangs straight from the top, in order.
-pub fn Contraction.root_groups(self) -> List<List<Int>> {
+pub fn Contraction.root_groups(self, choices: Choices) -> List<List<Int>> {
   var outermost = List.filled_by(@owners.size, group => group)
   for group, owner in reverse @owners {
     if owner != @top { outermost[group] = outermost[owner] }
@@ -55,7 +70,9 @@ pub fn Contraction.root_groups(self) -> List<List<Int>> {
 
   var members = Map<Int, List<Int>>()
   for node, group in outermost[..@top] {
-    if @picks[group]?.from == @top { members.get_or_insert(group, []).push(node) }
+    if @picks[group] is some(pick) and choices.arc(pick.slot).from == @top {
+      members.get_or_insert(group, []).push(node)
+    }
   }
 
   members.values()
@@ -66,8 +83,9 @@ type Progress = waiting | on_path | attached
 // The lists are indexed by group, as a Contraction's are.
 type Search {
   top: Size,
-  owners: List<Int>,
+  owners: List<Size>,
   picks: List<Pick?>,
+  tolls: List<i128>,
   shortcuts: List<Int>,  // A loop that holds the group, or the group itself if there's none.
   progress: List<Progress>,
   offers: List<Offers>,
@@ -82,7 +100,16 @@ fn Search.new(choices: Choices) -> Search {
     }
   }
 
-  var search = Search { top, owners: [], picks: [], shortcuts: [], progress: [], offers: [] }
+  var search = Search {
+    top,
+    owners: [],
+    picks: [],
+    tolls: [],
+    shortcuts: [],
+    progress: [],
+    offers: [],
+  }
+
   for offers in take incoming {
     search.add_group(Offers { heap: Heap.of(offers, is_cheaper) })
   }
@@ -95,6 +122,7 @@ fn Search.add_group(edit self, take offers: Offers) {
   @shortcuts.push(@owners.size)
   @owners.push(@top)
   @picks.push(none)
+  @tolls.push(0)
   @progress.push(:waiting)
   @offers.push(offers)
 }
@@ -124,8 +152,8 @@ fn Search.pick_arc(edit self, choices: Choices, group: Int) -> Int {
     source = @outermost(offer.from)
     if source != group {
       @offers[group].discount += offer.cost
-      to = choices.arc(offer.slot).to
-      @picks[group] = Pick { slot: offer.slot, from: offer.from, to, cost: offer.cost }
+      @picks[group] = Pick { slot: offer.slot, to: choices.arc(offer.slot).to }
+      @tolls[group] = offer.cost
       return source
     }
   }

@@ -1,4 +1,4 @@
-import arborescence { Problem, cheapest }
+import arborescence { Problem, best_two, cheapest }
 import random
 import ./model
 import ./samples { constrain, random_problem }
@@ -18,6 +18,11 @@ fn expect_agreement(problem: Problem) {
 
   expect trees.has(best)
   expect best.total == trees[0].total
+
+  two = best_two(problem)
+  expect two.best == best
+  expect two.runner_up?.total == trees.get(1)?.total
+  if two.runner_up is some(tree) { expect tree != best and trees.has(tree) }
 }
 
 test "small problems get the answer that trying every tree gives" (seed: Int) {
