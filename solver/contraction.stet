@@ -63,13 +63,13 @@ pub fn Contraction.reopen_through(self, slot: Size, to: Size, owner: Size) -> Li
 
 // Returns the nodes of each outermost group that hangs straight from the top, in order.
 pub fn Contraction.root_groups(self, choices: Choices) -> List<List<Int>> {
-  var outermost = List.filled_by(@owners.size, group => group)
+  var holders = List.filled_by(@owners.size, group => group)
   for group, owner in reverse @owners {
-    if owner != @top { outermost[group] = outermost[owner] }
+    if owner != @top { holders[group] = holders[owner] }
   }
 
   var members = Map<Int, List<Int>>()
-  for node, group in outermost[..@top] {
+  for node, group in holders[..@top] {
     if @picks[group] is some(pick) and choices.arc(pick.slot).from == @top {
       members.get_or_insert(group, []).push(node)
     }
@@ -77,6 +77,9 @@ pub fn Contraction.root_groups(self, choices: Choices) -> List<List<Int>> {
 
   members.values()
 }
+
+// About how many arcs a pass over a large heap can test in the time that it takes to pop one.
+const arcs_swept_per_pop = 64
 
 type Progress = waiting | on_path | attached
 
@@ -147,14 +150,24 @@ fn Search.attach(edit self, choices: Choices, node: Int) {
 // Picks the cheapest arc that enters a group from outside, and returns the group that it comes
 // from.
 fn Search.pick_arc(edit self, choices: Choices, group: Int) -> Int {
+  var discarded = 0
   loop {
     offer = @offers[group].pop() else panic("every node is reachable from the top")
-    source = @outermost(offer.from)
+    source = outermost(edit @shortcuts, offer.from)
     if source != group {
       @offers[group].discount += offer.cost
       @picks[group] = Pick { slot: offer.slot, to: choices.arc(offer.slot).to }
       @tolls[group] = offer.cost
       return source
+    }
+
+    // In a dense graph most arcs end up inside a loop, and it's far quicker to drop them together.
+    discarded += 1
+    if discarded * arcs_swept_per_pop > @offers[group].heap.size {
+      @offers[group].heap.retain(
+        other => outermost(edit @shortcuts, other.from) != group,
+        is_cheaper,
+      )
     }
   }
 }
@@ -175,11 +188,11 @@ fn Search.contract(edit self, edit path: List<Int>, first: Int) -> Int {
 }
 
 // Returns the largest group that holds a node, and shortens the way there for next time.
-fn Search.outermost(edit self, node: Int) -> Int {
+fn outermost(edit shortcuts: [Int], node: Int) -> Int {
   var group = node
-  while @shortcuts[group] != group {
-    @shortcuts[group] = @shortcuts[@shortcuts[group]]
-    group = @shortcuts[group]
+  while shortcuts[group] != group {
+    shortcuts[group] = shortcuts[shortcuts[group]]
+    group = shortcuts[group]
   }
 
   group
