@@ -68,6 +68,14 @@ pub fn Hierarchy.of(take parents: List<Size>, top: Size) -> Hierarchy? {
   Hierarchy { top, parents, depths, tips, exits }
 }
 
+// Returns one of the leaves at or below an item.
+pub fn Hierarchy.leaf_under(self, item: Size) -> Size {
+  require item < @parents.size
+  claim @holds(item, result)
+
+  @tips[item]
+}
+
 // Returns the lowest item that's at or above both.
 pub fn Hierarchy.meet(self, first: Size, second: Size) -> Size {
   claim @holds(result, first) and @holds(result, second) and result < @parents.size
@@ -159,7 +167,7 @@ pub proof fn under_in_turn(parents: [Size], depths: [Size], low: Int, middle: In
   }
 }
 
-proof fn ancestors_are_higher(parents: [Size], depths: [Size], item: Int, ancestor: Int) {
+pub proof fn ancestors_are_higher(parents: [Size], depths: [Size], item: Int, ancestor: Int) {
   claim if is_under(parents, depths, item, ancestor) and item != ancestor {
     (depths.get(ancestor) else 0) < (depths.get(item) else 0)
   }

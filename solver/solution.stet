@@ -22,10 +22,10 @@ pub fn Solution.of(choices: Choices) -> Solution {
 
 // Returns the arcs of the cheapest other tree, if there is one.
 pub fn Solution.runner_up(self, choices: Choices) -> List<Int>? {
-  tolls = Tolls.of(@contraction)
+  tolls = Tolls.of(@contraction) else panic("the tolls are unsound")
   detour = try @cheapest_detour(choices, tolls)
   arc = choices.arc(detour.slot)
-  @contraction.reopen_through(detour.slot, arc.to, tolls.groups.meet(detour.fork, arc.to))
+  @contraction.reopen_through(detour.slot, arc.to, tolls.group_of(detour.fork, arc.to))
 }
 
 // A way to reach a node that leaves the best tree's way there at `fork`, and ends with another arc.

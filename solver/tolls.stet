@@ -1,27 +1,77 @@
-// What Edmonds' algorithm learns about every tree, and not just the one that it finds.
+// Evidence that no tree costs less than the one that Edmonds' algorithm found.
 //
-// Each group charges a toll to the arcs that enter it, which is what its own pick cost. No arc
-// costs less than its tolls, and the arcs of the best tree cost exactly that.
+// Each group charges a toll to the arcs that enter it, which is what its own pick cost. Every tree
+// has to enter every group. So if no arc costs less than its tolls, no tree costs less than all the
+// tolls together. Nothing here trusts the algorithm, so it needs no proof of its own.
+
+part proofs/tolls
 
 import ./contraction { Contraction }
-import ./hierarchy { Hierarchy }
+import ./hierarchy { Hierarchy, ancestors_are_higher, under_in_turn }
 
-pub data Tolls {
+pub type Tolls {
   groups: Hierarchy,
-  levels: List<i128>,  // The tolls of a group and of all the loops around it.
+  charges: List<i128>,  // Each group's own toll.
+  levels: List<i128>,   // The tolls of a group and of all the loops around it.
+}
+  claim are_sound(@groups, @charges, @levels)
+
+// Returns none if the contraction's tolls wouldn't show anything.
+pub fn Tolls.of(contraction: Contraction) -> Tolls? {
+  claim if result is some(tolls) { tolls.node_count() == contraction.top }
+
+  groups = try Hierarchy.of(contraction.owners, contraction.top)
+  charges = contraction.tolls
+  var levels = List.filled(groups.parents.size, i128(0))
+  for group, charge in reverse charges { levels[group] = levels[groups.parents[group]] + charge }
+  if are_sound(groups, charges, levels) { Tolls { groups, charges, levels } } else { none }
 }
 
-pub fn Tolls.of(contraction: Contraction) -> Tolls {
-  groups = Hierarchy.of(contraction.owners, contraction.top) else panic("groups nest")
-  var levels = List.filled(contraction.owners.size, i128(0))
-  for group, toll in reverse contraction.tolls {
-    levels[group] = levels[contraction.owners[group]] + toll
+fn are_sound(groups: Hierarchy, charges: [i128], levels: [i128]) -> Bool {
+  top = groups.top
+  if charges.size != groups.parents.size or levels.size != charges.size { return false }
+  if charges[top] != 0 or levels[top] != 0 { return false }
+  for group, owner in groups.parents {
+    // Only loops and the top have members.
+    if owner < top or levels[group] != levels[owner] + charges[group] { return false }
+
+    // A tree may enter a loop many times, so that mustn't pay. And it can't enter an empty one.
+    if group > top and (charges[group] < 0 or groups.leaf_under(group) >= top) { return false }
   }
 
-  Tolls { groups, levels }
+  true
 }
+
+pub fn Tolls.node_count(self) -> Size { @groups.top }
+
+pub fn Tolls.total(self) -> i128 {
+  claim result == @sum()
+
+  @charges.sum()
+}
+
+// Returns the smallest group that holds both nodes.
+pub fn Tolls.group_of(self, a: Size, b: Size) -> Size { @groups.meet(a, b) }
 
 // Adds up the tolls of the groups that hold `to` and not `from`.
 pub fn Tolls.between(self, from: Size, to: Size) -> i128 {
-  @levels[to] - @levels[@groups.meet(from, to)]
+  require from <= @node_count(), to < @node_count(), from != to
+  claim result >= @due(from, to)
+
+  shared = @group_of(from, to)
+  proof due_is_bounded(self, from, to, shared)
+  @levels[to] - @levels[shared]
 }
+
+pub spec fn Tolls.sum(self) -> Int { range_list(0, @charges.size).sum(group => @charge(group)) }
+
+// The tolls of an arc.
+pub spec fn Tolls.due(self, from: Int, to: Int) -> Int {
+  range_list(0, @charges.size).sum(group => @due_at(group, from, to))
+}
+
+spec fn Tolls.due_at(self, group: Int, from: Int, to: Int) -> Int {
+  if @groups.holds(group, to) and not @groups.holds(group, from) { @charge(group) } else { 0 }
+}
+
+spec fn Tolls.charge(self, group: Int) -> Int { @charges.get(group) else 0 }
