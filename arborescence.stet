@@ -92,15 +92,16 @@ Invalid is Shown {
 
 // Returns a tree with the lowest total.
 pub fn cheapest(problem: Problem) -> Tree fails Invalid | NoTree {
-  (choices, solution) = problem.solve()
-  problem.tree_of(choices.edges_of(solution.slots))
+  solution = problem.solve()
+  problem.tree_of(solution.choices.edges_of(solution.slots))
 }
 
 // Returns the tree that `cheapest` does, and the cheapest one that differs from it in any edge.
 pub fn best_two(problem: Problem) -> BestTwo fails Invalid | NoTree {
-  (choices, solution) = problem.solve()
+  solution = problem.solve()
+  choices = solution.choices
   best = problem.tree_of(choices.edges_of(solution.slots))
-  slots = solution.runner_up(choices) else return BestTwo { best, runner_up: none }
+  slots = solution.runner_up() else return BestTwo { best, runner_up: none }
   edges = choices.edges_of(slots)
   BestTwo {
     best,
@@ -108,17 +109,17 @@ pub fn best_two(problem: Problem) -> BestTwo fails Invalid | NoTree {
   }
 }
 
-fn Problem.solve(self) -> (Choices, Solution) {
+fn Problem.solve(self) -> Solution {
   @validate()
   choices = Choices.of(self)
   unreachable = choices.unreachable_nodes()
   if not unreachable.is_empty() { fail NoTree.unreachable(unreachable) }
   solution = Solution.of(choices)
-  if @has_too_many_roots(choices.edges_of(solution.slots)) {
-    fail NoTree.no_common_root(solution.contraction.root_groups(choices))
+  if @has_too_many_roots(solution.choices.edges_of(solution.slots)) {
+    fail NoTree.no_common_root(solution.contraction.root_groups(solution.choices))
   }
 
-  (choices, solution)
+  solution
 }
 
 fn Problem.has_too_many_roots(self, edges: [Int?]) -> Bool {

@@ -1,8 +1,11 @@
 // Restates a problem in the one form that the solver knows. An extra node, the top, is the only
 // root, and being a root of the problem means hanging from the top.
 
+part proofs/choices
+
 import ../arborescence { Problem }
 import ./constraints { Constraints }
+import ./hierarchy { Hierarchy }
 
 // One way for the node `to` to get a parent.
 pub data Arc { from: Size, to: Size, cost: i128 }
@@ -39,6 +42,45 @@ fn root_penalty(problem: Problem) -> i128 {
 
 pub fn Choices.arc(self, slot: Int) -> Arc { @arcs[slot] else panic("only usable arcs are picked") }
 
+// Returns the tree that some arcs make, or none if they aren't one for each node, or have a loop.
+pub fn Choices.shape_of(self, slots: [Int]) -> Hierarchy? {
+  claim if result is some(shape) { @is_tree(slots) and is_shape(shape, @sources(slots)) }
+
+  if slots.size != @top { return none }
+  var parents: List<Size> = List.filled(@top + 1, @top)
+  for node, slot in slots {
+    invariant parents.size == @top + 1
+    invariant every done in 0..node {
+      @leads_to(slots[done], done) and parents[done] == @source(slots[done])
+    }
+
+    arc = try @arcs[slot]
+    if arc.to != node { return none }
+    parents[node] = arc.from
+  }
+
+  shape = try Hierarchy.of(parents, @top)
+  prove every node in 0..@top { reaches_top(@sources(slots), node, @top) } by {
+    depth_is_enough(@sources(slots), shape, node, @top)
+  }
+
+  shape
+}
+
+pub fn Choices.total(self, slots: [Int]) -> i128 {
+  require slots.size == @top
+  claim result == @cost(slots)
+
+  var total = i128(0)
+  for node, slot in slots {
+    invariant total == range_list(0, node).sum(done => @cost_at(slots, done))
+
+    total += @arc(slot).cost
+  }
+
+  total
+}
+
 // Turns the slot that each node picked into the problem's edge, or none for a root.
 pub fn Choices.edges_of(self, picks: [Int]) -> List<Int?> {
   picks.map(slot => if slot < @arcs.size - @top { some(slot) } else { none })
@@ -67,4 +109,44 @@ pub fn Choices.unreachable_nodes(self) -> List<Int> {
   }
 
   nodes
+}
+
+// Whether `slots` gives each node an arc that leads to it, with no loop.
+pub spec fn Choices.is_tree(self, slots: [Int]) -> Bool {
+  slots.size == @top
+    and (every node, slot in slots { @leads_to(slot, node) })
+    and every node in 0..@top { reaches_top(@sources(slots), node, @top) }
+}
+
+pub spec fn Choices.leads_to(self, slot: Int, node: Int) -> Bool {
+  0 <= slot < @arcs.size and @arcs[slot] is some(arc) and arc.to == node
+}
+
+pub spec fn Choices.source(self, slot: Int) -> Int {
+  if 0 <= slot < @arcs.size and @arcs[slot] is some(arc) { arc.from } else { 0 }
+}
+
+pub spec fn Choices.sources(self, slots: [Int]) -> [Int] { slots.map(slot => @source(slot)) }
+
+pub spec fn Choices.cost_at(self, slots: [Int], node: Int) -> Int {
+  slot = slots.get(node) else return 0
+  if 0 <= slot < @arcs.size and @arcs[slot] is some(arc) { arc.cost } else { 0 }
+}
+
+pub spec fn Choices.cost(self, slots: [Int]) -> Int {
+  range_list(0, @top).sum(node => @cost_at(slots, node))
+}
+
+// Whether following sources from a node comes to the top within some number of steps.
+pub spec fn reaches_top(sources: [Int], node: Int, steps: Int) -> Bool {
+  decreases steps
+
+  source = sources.get(node) else return node == sources.size
+  steps > 0 and reaches_top(sources, source, steps - 1)
+}
+
+pub spec fn is_shape(shape: Hierarchy, sources: [Int]) -> Bool {
+  shape.top == sources.size
+    and shape.parents.size == sources.size + 1
+    and every node, source in sources { shape.parents[node] == source }
 }

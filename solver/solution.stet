@@ -3,29 +3,51 @@
 // The runner-up is found as Camerini, Fratta and Maffioli showed. One group gives up its pick for
 // another arc, and the loops are reopened again. That can change many edges inside the group.
 
-import ./choices { Choices }
+part proofs/solution
+
+import ./choices { Choices, is_shape, reaches_top }
 import ./contraction { Contraction }
 import ./hierarchy { Hierarchy }
-import ./tolls { Tolls }
+import ./tolls { Tolls, every_tree_pays, is_ranked }
 
-pub data Solution {
-  contraction: Contraction,
-  slots: List<Int>,  // The arc of each node.
+// A tree, with the evidence that none is cheaper.
+pub type Solution {
+  pub readonly choices: Choices,
+  pub readonly contraction: Contraction,
+  pub readonly slots: List<Int>,  // The arc of each node.
+  shape: Hierarchy,
+  tolls: Tolls,
+}
+  claim @choices.is_tree(@slots) and is_shape(@shape, @choices.sources(@slots))
+  claim covers(@choices, @tolls) and @choices.cost(@slots) == @tolls.sum()
+
+// Runs Edmonds' algorithm and checks its answer. Every node has to be reachable from the top.
+pub fn Solution.of(take choices: Choices) -> Solution {
+  claim identical(result.choices, old choices)
+
+  contraction = Contraction.of(choices)
+  Solution.checked(choices, contraction) else panic("the contraction didn't find a cheapest tree")
 }
 
-// Every node has to be reachable from the top.
-pub fn Solution.of(choices: Choices) -> Solution {
-  contraction = Contraction.of(choices)
+fn Solution.checked(take choices: Choices, take contraction: Contraction) -> Solution? {
+  claim if result is some(solution) { identical(solution.choices, old choices) }
+
   slots = contraction.reopen()
-  Solution { contraction, slots }
+  shape = try choices.shape_of(slots)
+  tolls = try Tolls.of(contraction)
+  if tolls.node_count() != choices.top or choices.total(slots) != tolls.total() { return none }
+  for usable in choices.arcs {
+    if usable is some(arc) and arc.cost < tolls.between(arc.from, arc.to) { return none }
+  }
+
+  Solution { choices, contraction, slots, shape, tolls }
 }
 
 // Returns the arcs of the cheapest other tree, if there is one.
-pub fn Solution.runner_up(self, choices: Choices) -> List<Int>? {
-  tolls = Tolls.of(@contraction) else panic("the tolls are unsound")
-  detour = try @cheapest_detour(choices, tolls)
-  arc = choices.arc(detour.slot)
-  @contraction.reopen_through(detour.slot, arc.to, tolls.group_of(detour.fork, arc.to))
+pub fn Solution.runner_up(self) -> List<Int>? {
+  detour = try @cheapest_detour()
+  arc = @choices.arc(detour.slot)
+  @contraction.reopen_through(detour.slot, arc.to, @tolls.group_of(detour.fork, arc.to))
 }
 
 // A way to reach a node that leaves the best tree's way there at `fork`, and ends with another arc.
@@ -33,15 +55,13 @@ data Detour { slot: Size, fork: Size, extra_cost: i128 }
 
 // The groups that hold the fork are still entered as they were. So a detour's arc only saves the
 // tolls between the fork and its node.
-fn Solution.cheapest_detour(self, choices: Choices, tolls: Tolls) -> Detour? {
-  parents: List<Size> = @slots.map(slot => choices.arc(slot).from) + [choices.top]
-  tree = Hierarchy.of(parents, choices.top) else panic("the best tree has no loop")
+fn Solution.cheapest_detour(self) -> Detour? {
   var cheapest: Detour? = none
-  for slot, usable in choices.arcs {
+  for slot, usable in @choices.arcs {
     arc = usable else continue
-    fork = tree.meet(arc.from, arc.to)
+    fork = @shape.meet(arc.from, arc.to)
     if slot == @slots[arc.to] or fork == arc.to { continue }
-    extra_cost = arc.cost - tolls.between(fork, arc.to)
+    extra_cost = arc.cost - @tolls.between(fork, arc.to)
     if cheapest is some(detour) and detour.extra_cost <= extra_cost { continue }
     cheapest = Detour { slot, fork, extra_cost }
   }
