@@ -4,6 +4,8 @@
 
 pub module
 
+part rules
+
 import ./solver/choices { Choices }
 import ./solver/solution { Solution }
 
@@ -152,6 +154,8 @@ internal fn Problem.price(self, node: Int) -> Int? {
 fn Problem.has_node(self, node: Int) -> Bool { 0 <= node < @node_count }
 
 fn Problem.validate(self) fails Invalid {
+  claim succeeds == @is_valid()
+
   if @edges.find_where(edge => not (@has_node(edge.from) and @has_node(edge.to))) is some(edge) {
     fail :edge_leaves_graph(edge)
   }

@@ -16,10 +16,16 @@ pub data Choices { top: Size, arcs: List<Arc?> }
 
 // An edge is required by leaving out every other arc to its node. Fails if required edges clash.
 pub fn Choices.of(problem: Problem) -> Choices {
+  proved require problem.is_valid()
+  claim if succeeds { result.restate(problem) }
+
   Constraints { is_forbidden, pinned } = Constraints.of(problem)
   top = problem.node_count
   var arcs = List<Arc?>()
   for index, edge in problem.edges {
+    invariant arcs.size == index
+      and every done in 0..index { is_edge_arc(problem, done, arcs[done]) }
+
     is_displaced = pinned[edge.to] is some(required) and required != index
     is_usable = edge.from != edge.to and not is_forbidden[index] and not is_displaced
     arcs.push(if is_usable { Arc { from: edge.from, to: edge.to, cost: edge.cost } } else { none })
@@ -27,6 +33,10 @@ pub fn Choices.of(problem: Problem) -> Choices {
 
   penalty = root_penalty(problem)
   for node in 0..top {
+    invariant arcs.size == problem.edges.size + node
+    invariant every done in 0..problem.edges.size { is_edge_arc(problem, done, arcs[done]) }
+    invariant every done in 0..node { is_root_arc(problem, done, arcs[problem.edges.size + done]) }
+
     price = if pinned[node] is none { problem.price(node) } else { none }
     arcs.push(price.map(cost => Arc { from: top, to: node, cost: cost + penalty }))
   }
@@ -37,6 +47,8 @@ pub fn Choices.of(problem: Problem) -> Choices {
 // The solver can't limit the number of roots. So a free root costs more than the edges of any two
 // trees can differ by, and there's a second one only if no node reaches all the others.
 fn root_penalty(problem: Problem) -> i128 {
+  claim result == penalty_of(problem)
+
   if problem.roots is :free { (i128(problem.node_count) + 1) * (1 << 64) } else { 0 }
 }
 
@@ -109,6 +121,41 @@ pub fn Choices.unreachable_nodes(self) -> List<Int> {
   }
 
   nodes
+}
+
+// Whether the arcs are exactly the edges and roots that the problem's constraints leave usable.
+pub spec fn Choices.restate(self, problem: Problem) -> Bool {
+  edge_count = problem.edges.size
+  @top == problem.node_count
+    and @arcs.size == edge_count + @top
+    and (every edge in 0..edge_count { is_edge_arc(problem, edge, @arcs[edge]) })
+    and every node in 0..@top { is_root_arc(problem, node, @arcs[edge_count + node]) }
+}
+
+spec fn is_edge_arc(problem: Problem, index: Int, slot: Arc?) -> Bool {
+  edge = problem.edges.get(index) else return false
+  is_usable = edge.from != edge.to
+    and not problem.forbidden.has(index)
+    and every other in problem.required {
+      other == index or problem.edges.get(other)?.to != edge.to
+    }
+
+  arc = slot else return not is_usable
+  is_usable and arc.from == edge.from and arc.to == edge.to and arc.cost == edge.cost
+}
+
+spec fn is_root_arc(problem: Problem, node: Int, slot: Arc?) -> Bool {
+  price = problem.root_price(node) else return slot is none
+  is_usable = every edge in problem.required { problem.edges.get(edge)?.to != node }
+  arc = slot else return not is_usable
+  is_usable
+    and arc.from == problem.node_count
+    and arc.to == node
+    and arc.cost == price + penalty_of(problem)
+}
+
+pub spec fn penalty_of(problem: Problem) -> Int {
+  if problem.roots is :free { (problem.node_count + 1) * (1 << 64) } else { 0 }
 }
 
 // Whether `slots` gives each node an arc that leads to it, with no loop.

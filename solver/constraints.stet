@@ -9,11 +9,18 @@ pub data Constraints {
 
 // Fails with the first clash that it finds.
 pub fn Constraints.of(problem: Problem) -> Constraints {
+  proved require problem.is_valid()
+  claim if succeeds {
+    marks_forbidden(problem, result.is_forbidden) and pins(problem, result.pinned, problem.required)
+  }
+
   var is_forbidden = List.filled(problem.edges.size, false)
   for edge in problem.forbidden { is_forbidden[edge] = true }
 
   var pinned: List<Int?> = List.filled(problem.node_count, none)
-  for edge in problem.required {
+  for at, edge in problem.required {
+    invariant pins(problem, pinned, problem.required[..at])
+
     node = problem.edges[edge].to
     if is_forbidden[edge] { fail NoTree.clash(:also_forbidden(edge)) }
     if problem.roots == :fixed(node) { fail NoTree.clash(:enters_root(edge)) }
@@ -53,4 +60,20 @@ fn find_node_on_cycle(problem: Problem, pinned: [Int?]) -> Size? {
   }
 
   none
+}
+
+spec fn marks_forbidden(problem: Problem, is_forbidden: [Bool]) -> Bool {
+  is_forbidden.size == problem.edges.size
+    and every edge, is_marked in is_forbidden { is_marked == problem.forbidden.has(edge) }
+}
+
+// Whether each of the edges is pinned to the node that it leads to, and no other edge is.
+spec fn pins(problem: Problem, pinned: [Int?], edges: [Int]) -> Bool {
+  pinned.size == problem.node_count
+    and (every edge in edges {
+      pinned.get(problem.edges.get(edge)?.to else -1) == some(some(edge))
+    })
+    and every node, pin in pinned {
+      if pin is some(edge) { edges.has(edge) and problem.edges.get(edge)?.to == node }
+    }
 }

@@ -1,0 +1,79 @@
+// The terms that the package's claims are written in. They're never compiled, and they call none of
+// the code that they judge.
+
+part of arborescence
+
+// Whether every node and edge that the problem mentions exists.
+pub spec fn Problem.is_valid(self) -> Bool {
+  (every edge in @edges { 0 <= edge.from < @node_count and 0 <= edge.to < @node_count })
+    and (every edge in @required { 0 <= edge < @edges.size })
+    and (every edge in @forbidden { 0 <= edge < @edges.size })
+    and match @roots {
+      :fixed(root) => 0 <= root < @node_count
+      :free => true
+      :priced(prices) => prices.size == @node_count
+    }
+}
+
+// Whether giving each node this incoming edge, or none for a root, makes a permitted tree.
+pub spec fn Problem.permits(self, edges: [Int?]) -> Bool {
+  @is_spanned_by(edges) and (@roots is not :free or root_count(edges) <= 1)
+}
+
+// The same, but with no limit on the number of roots.
+pub spec fn Problem.is_spanned_by(self, edges: [Int?]) -> Bool {
+  edges.size == @node_count
+    and (every node, incoming in edges { @may_have(node, incoming) })
+    and (every edge in @required { edges.has(some(edge)) })
+    and every node in 0..@node_count { @ends_at_root(edges, node, @node_count) }
+}
+
+pub spec fn Problem.may_have(self, node: Int, incoming: Int?) -> Bool {
+  edge = incoming else return @root_price(node) is not none
+  0 <= edge < @edges.size and @edges[edge].to == node and not @forbidden.has(edge)
+}
+
+// What a node costs as a root, or none if it can't be one.
+pub spec fn Problem.root_price(self, node: Int) -> Int? {
+  match @roots {
+    :fixed(root) => if node == root { 0 } else { none }
+    :free => 0
+    :priced(prices) => if 0 <= node < prices.size { prices[node] } else { none }
+  }
+}
+
+// Whether following parents from a node ends at a root, and visits at most `limit` nodes.
+pub spec fn Problem.ends_at_root(self, edges: [Int?], node: Int, limit: Int) -> Bool {
+  decreases limit
+
+  if limit <= 0 or not 0 <= node < edges.size { return false }
+  edge = edges[node] else return true
+  0 <= edge < @edges.size and @ends_at_root(edges, @edges[edge].from, limit - 1)
+}
+
+pub spec fn root_count(edges: [Int?]) -> Int { edges.count(incoming => incoming is none) }
+
+// The costs of a tree's edges and the prices of its roots.
+pub spec fn Problem.total(self, edges: [Int?]) -> Int {
+  range_list(0, edges.size).sum(node => @cost_at(edges, node))
+}
+
+pub spec fn Problem.cost_at(self, edges: [Int?], node: Int) -> Int {
+  if not 0 <= node < edges.size { return 0 }
+  edge = edges[node] else return @root_price(node) else 0
+  @edges.get(edge)?.cost else 0
+}
+
+// Whether a tree is permitted, and its parents and total are those of its edges.
+pub spec fn Problem.accepts(self, tree: Tree) -> Bool {
+  @permits(tree.edges)
+    and tree.total == @total(tree.edges)
+    and tree.parents.size == tree.edges.size
+    and every node, incoming in tree.edges {
+      if incoming is some(edge) {
+        tree.parents[node] == @edges[edge].from
+      } else {
+        tree.parents[node] is none
+      }
+    }
+}
