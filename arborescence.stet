@@ -6,8 +6,8 @@ pub module
 
 part rules
 
-import ./solver/choices { Choices }
-import ./solver/solution { Solution }
+import ./solver/choices { Choices, arcs_as_tree, order_is_kept, tree_as_arcs }
+import ./solver/solution { Solution, best_is_cheapest }
 
 // Lets `from` be the parent of `to`. The cost may be negative.
 pub data Edge { from: Int, to: Int, cost: Int }
@@ -94,15 +94,18 @@ Invalid is Shown {
 
 // Returns a tree with the lowest total.
 pub fn cheapest(problem: Problem) -> Tree fails Invalid | NoTree {
-  solution = problem.solve()
-  problem.tree_of(solution.choices.edges_of(solution.slots))
+  claim if succeeds { problem.is_best(result) }
+
+  problem.best_tree(problem.solve())
 }
 
 // Returns the tree that `cheapest` does, and the cheapest one that differs from it in any edge.
 pub fn best_two(problem: Problem) -> BestTwo fails Invalid | NoTree {
+  claim if succeeds { problem.is_best(result.best) }
+
   solution = problem.solve()
   choices = solution.choices
-  best = problem.tree_of(choices.edges_of(solution.slots))
+  best = problem.best_tree(solution)
   slots = solution.runner_up() else return BestTwo { best, runner_up: none }
   edges = choices.edges_of(slots)
   BestTwo {
@@ -112,16 +115,36 @@ pub fn best_two(problem: Problem) -> BestTwo fails Invalid | NoTree {
 }
 
 fn Problem.solve(self) -> Solution {
+  claim if succeeds { @is_valid() and result.choices.restate(self) }
+
   @validate()
   choices = Choices.of(self)
   unreachable = choices.unreachable_nodes()
   if not unreachable.is_empty() { fail NoTree.unreachable(unreachable) }
-  solution = Solution.of(choices)
-  if @has_too_many_roots(solution.choices.edges_of(solution.slots)) {
-    fail NoTree.no_common_root(solution.contraction.root_groups(solution.choices))
+  Solution.of(choices)
+}
+
+// Fails if even the cheapest arcs need a second free root.
+fn Problem.best_tree(self, solution: Solution) -> Tree fails NoTree {
+  proved require @is_valid(), solution.choices.restate(self)
+  claim if succeeds { @is_best(result) }
+
+  choices = solution.choices
+  edges = choices.edges_of(solution.slots)
+  proof arcs_as_tree(self, choices, solution.slots, edges)
+  prove every rival: [Int?] {
+    if @permits(rival) { @permits(edges) and @total(edges) <= @total(rival) }
+  } by {
+    tree_as_arcs(self, choices, rival)
+    best_is_cheapest(solution, choices.slots_for(rival))
+    order_is_kept(self, choices, solution.slots, edges, rival)
   }
 
-  solution
+  if @has_too_many_roots(edges) {
+    fail :no_common_root(solution.contraction.root_groups(choices))
+  }
+
+  @tree_of(edges)
 }
 
 fn Problem.has_too_many_roots(self, edges: [Int?]) -> Bool {
@@ -129,8 +152,13 @@ fn Problem.has_too_many_roots(self, edges: [Int?]) -> Bool {
 }
 
 fn Problem.tree_of(self, take edges: List<Int?>) -> Tree {
+  claim result.edges == old edges
+  claim if @permits(result.edges) { @accepts(result) }
+
   var total = i128(0)
   for node, incoming in edges {
+    invariant total == range_list(0, node).sum(done => @cost_at(edges, done))
+
     total += if incoming is some(edge) {
       @edges[edge].cost
     } else {

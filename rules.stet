@@ -77,3 +77,10 @@ pub spec fn Problem.accepts(self, tree: Tree) -> Bool {
       }
     }
 }
+
+// Whether a tree is permitted, and no permitted tree has a lower total.
+pub spec fn Problem.is_best(self, tree: Tree) -> Bool {
+  @accepts(tree) and every rival: [Int?] {
+    if @permits(rival) { tree.total <= @total(rival) }
+  }
+}

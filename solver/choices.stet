@@ -1,9 +1,9 @@
 // Restates a problem in the one form that the solver knows. An extra node, the top, is the only
 // root, and being a root of the problem means hanging from the top.
 
-part proofs/choices
+part proofs/choices, proofs/restatement
 
-import ../arborescence { Problem }
+import ../arborescence { Problem, root_count }
 import ./constraints { Constraints }
 import ./hierarchy { Hierarchy }
 
@@ -94,8 +94,13 @@ pub fn Choices.total(self, slots: [Int]) -> i128 {
 }
 
 // Turns the slot that each node picked into the problem's edge, or none for a root.
-pub fn Choices.edges_of(self, picks: [Int]) -> List<Int?> {
-  picks.map(slot => if slot < @arcs.size - @top { some(slot) } else { none })
+pub fn Choices.edges_of(self, slots: [Int]) -> List<Int?> {
+  claim result.size == slots.size
+  claim every node, slot in slots {
+    result[node] == if slot < @arcs.size - @top { some(slot) } else { none }
+  }
+
+  slots.map(slot => if slot < @arcs.size - @top { some(slot) } else { none })
 }
 
 // Returns the nodes that no path from the top leads to, in order.
