@@ -6,7 +6,9 @@ pub module
 
 part rules
 
-import ./solver/choices { Choices, arcs_as_tree, order_is_kept, tree_as_arcs }
+import ./solver/choices {
+  Choices, arcs_as_tree, order_is_kept, sealed_nodes_never_end, tree_as_arcs,
+}
 import ./solver/solution { Solution, best_is_cheapest }
 
 // Lets `from` be the parent of `to`. The cost may be negative.
@@ -94,6 +96,8 @@ Invalid is Shown {
 
 // Returns a tree with the lowest total.
 pub fn cheapest(problem: Problem) -> Tree fails Invalid | NoTree {
+  claim (fails Invalid) == not problem.is_valid()
+  claim (fails NoTree) == (problem.is_valid() and not problem.has_tree())
   claim if succeeds { problem.is_best(result) }
 
   problem.best_tree(problem.solve())
@@ -101,6 +105,8 @@ pub fn cheapest(problem: Problem) -> Tree fails Invalid | NoTree {
 
 // Returns the tree that `cheapest` does, and the cheapest one that differs from it in any edge.
 pub fn best_two(problem: Problem) -> BestTwo fails Invalid | NoTree {
+  claim (fails Invalid) == not problem.is_valid()
+  claim (fails NoTree) == (problem.is_valid() and not problem.has_tree())
   claim if succeeds { problem.is_best(result.best) }
 
   solution = problem.solve()
@@ -115,19 +121,37 @@ pub fn best_two(problem: Problem) -> BestTwo fails Invalid | NoTree {
 }
 
 fn Problem.solve(self) -> Solution {
-  claim if succeeds { @is_valid() and result.choices.restate(self) }
+  claim (fails Invalid) == not @is_valid()
+  claim if fails NoTree(_) { not @has_tree() }
+  claim if succeeds { result.choices.restate(self) }
 
   @validate()
   choices = Choices.of(self)
   unreachable = choices.unreachable_nodes()
-  if not unreachable.is_empty() { fail NoTree.unreachable(unreachable) }
+  if not unreachable.is_empty() {
+    prove every rival: [Int?] {
+      if @permits(rival) { false }
+    } by {
+      tree_as_arcs(self, choices, rival)
+      sealed_nodes_never_end(
+        choices,
+        unreachable,
+        choices.slots_for(rival),
+        unreachable[0],
+        choices.top,
+      )
+    }
+
+    fail NoTree.unreachable(unreachable)
+  }
+
   Solution.of(choices)
 }
 
 // Fails if even the cheapest arcs need a second free root.
 fn Problem.best_tree(self, solution: Solution) -> Tree fails NoTree {
   proved require @is_valid(), solution.choices.restate(self)
-  claim if succeeds { @is_best(result) }
+  claim if succeeds { @is_best(result) } else { not @has_tree() }
 
   choices = solution.choices
   edges = choices.edges_of(solution.slots)

@@ -84,3 +84,7 @@ pub spec fn Problem.is_best(self, tree: Tree) -> Bool {
     if @permits(rival) { tree.total <= @total(rival) }
   }
 }
+
+pub spec fn Problem.has_tree(self) -> Bool {
+  any edges: [Int?] { @permits(edges) }
+}

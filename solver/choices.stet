@@ -18,6 +18,7 @@ pub data Choices { top: Size, arcs: List<Arc?> }
 pub fn Choices.of(problem: Problem) -> Choices {
   proved require problem.is_valid()
   claim if succeeds { result.restate(problem) }
+  claim if fails { not problem.has_tree() }
 
   Constraints { is_forbidden, pinned } = Constraints.of(problem)
   top = problem.node_count
@@ -105,14 +106,68 @@ pub fn Choices.edges_of(self, slots: [Int]) -> List<Int?> {
 
 // Returns the nodes that no path from the top leads to, in order.
 pub fn Choices.unreachable_nodes(self) -> List<Int> {
-  var targets = List.filled(@top + 1, List<Int>())
-  for slot in @arcs {
+  claim @is_sealed(result)
+
+  is_reached = reached_from(@targets(), @top)
+  prove every slot in @arcs {
+    if slot is some(arc) and is_reached[arc.from] { is_reached[arc.to] }
+  }
+
+  var nodes = List<Int>()
+  for node in 0..@top {
+    invariant every other: Int {
+      nodes.has(other) == (0 <= other < node and not is_reached[other])
+    }
+
+    if not is_reached[node] { nodes.push(node) }
+  }
+
+  nodes
+}
+
+// Returns the nodes that each node's arcs lead to, and last the top's.
+fn Choices.targets(self) -> List<List<Size>> {
+  claim result.size == @top + 1
+  claim every slot in @arcs {
+    if slot is some(arc) { arc.from <= @top and result[arc.from].has(arc.to) }
+  }
+
+  var targets = List.filled(@top + 1, List<Size>())
+  for at, slot in @arcs {
+    invariant targets.size == @top + 1
+    invariant every done in @arcs[..at] {
+      if done is some(arc) { arc.from <= @top and targets[arc.from].has(arc.to) }
+    }
+
     if slot is some(arc) { targets[arc.from].push(arc.to) }
   }
 
-  var is_reached = List.filled(@top, false), pending: List<Int> = [@top]
+  targets
+}
+
+fn reached_from(targets: [List<Size>], start: Size) -> List<Bool> {
+  claim result.size == targets.size and result[start]
+  claim every node, is_reached in result {
+    if is_reached { all_marked(result, targets[node]) }
+  }
+
+  var is_reached = List.filled(targets.size, false), pending: List<Size> = [start]
+  is_reached[start] = true
   while pending.pop() is some(node) {
-    for target in targets[node] {
+    invariant is_reached.size == targets.size and is_reached[start]
+    invariant every other in 0..targets.size {
+      if is_reached[other] { pending.has(other) or all_marked(is_reached, targets[other]) }
+    }
+
+    for at, target in targets[node] {
+      invariant is_reached.size == targets.size and is_reached[start]
+      invariant all_marked(is_reached, targets[node][..at])
+      invariant every other in 0..targets.size {
+        if is_reached[other] and other != node {
+          pending.has(other) or all_marked(is_reached, targets[other])
+        }
+      }
+
       if not is_reached[target] {
         is_reached[target] = true
         pending.push(target)
@@ -120,12 +175,18 @@ pub fn Choices.unreachable_nodes(self) -> List<Int> {
     }
   }
 
-  var nodes = List<Int>()
-  for node in 0..@top {
-    if not is_reached[node] { nodes.push(node) }
-  }
+  is_reached
+}
 
-  nodes
+spec fn all_marked(marks: [Bool], nodes: [Size]) -> Bool {
+  every node in nodes { node < marks.size and marks[node] }
+}
+
+// Whether every arc that leads to one of the nodes also begins at one.
+pub spec fn Choices.is_sealed(self, nodes: [Int]) -> Bool {
+  (every node in nodes { 0 <= node < @top }) and every slot in @arcs {
+    if slot is some(arc) and nodes.has(arc.to) { nodes.has(arc.from) }
+  }
 }
 
 // Whether the arcs are exactly the edges and roots that the problem's constraints leave usable.

@@ -1,6 +1,8 @@
 // Works out which edges the required and forbidden ones leave usable.
 
-import ../arborescence { NoTree, Problem }
+part proofs/constraints
+
+import ../arborescence { Clash, NoTree, Problem }
 
 pub data Constraints {
   is_forbidden: List<Bool>,  // For each edge.
@@ -14,6 +16,8 @@ pub fn Constraints.of(problem: Problem) -> Constraints {
     marks_forbidden(problem, result.is_forbidden) and pins(problem, result.pinned, problem.required)
   }
 
+  claim if fails { not problem.has_tree() }
+
   var is_forbidden = List.filled(problem.edges.size, false)
   for edge in problem.forbidden { is_forbidden[edge] = true }
 
@@ -22,24 +26,47 @@ pub fn Constraints.of(problem: Problem) -> Constraints {
     invariant pins(problem, pinned, problem.required[..at])
 
     node = problem.edges[edge].to
-    if is_forbidden[edge] { fail NoTree.clash(:also_forbidden(edge)) }
-    if problem.roots == :fixed(node) { fail NoTree.clash(:enters_root(edge)) }
+    if is_forbidden[edge] { fail refusal(problem, :also_forbidden(edge)) }
+    if problem.roots == :fixed(node) { fail refusal(problem, :enters_root(edge)) }
     if pinned[node] is some(other) and other != edge {
-      fail NoTree.clash(:same_target(other, edge))
+      fail refusal(problem, :same_target(other, edge))
     }
 
     pinned[node] = edge
   }
 
-  if find_cycle(problem, pinned) is some(edges) { fail NoTree.clash(:cycle(edges)) }
+  if find_cycle(problem, pinned) is some(edges) { fail refusal(problem, :cycle(edges)) }
   Constraints { is_forbidden, pinned }
+}
+
+// Every clash is reported through here, so that each has to be proved real.
+fn refusal(problem: Problem, take clash: Clash) -> NoTree {
+  proved require problem.is_valid(), is_real(problem, clash)
+  claim not problem.has_tree()
+
+  prove every rival: [Int?] { not problem.permits(rival) } by {
+    clash_rules_out(problem, clash, rival)
+  }
+
+  :clash(clash)
 }
 
 // Returns the edges of a loop among the required ones, each followed by the one that leads to it.
 fn find_cycle(problem: Problem, pinned: [Int?]) -> List<Int>? {
+  proved require pins(problem, pinned, problem.required)
+  claim if result is some(edges) { is_required_cycle(problem, edges) }
+
   start = try find_node_on_cycle(problem, pinned)
   var edges = List<Int>(), node = start
   loop {
+    invariant node == start or edges.size > 0
+    invariant edges.is_empty() or leads_to_any(problem, edges, start)
+    invariant every edge in edges {
+      problem.required.has(edge)
+        and (problem.edges[edge].from == node
+          or leads_to_any(problem, edges, problem.edges[edge].from))
+    }
+
     edge = pinned[node] else panic("a node on a loop has a required edge")
     edges.push(edge)
     node = problem.edges[edge].from

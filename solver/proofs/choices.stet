@@ -7,3 +7,19 @@ proof fn depth_is_enough(sources: [Int], shape: Hierarchy, node: Int, steps: Int
 
   if node != sources.size { depth_is_enough(sources, shape, sources[node], steps - 1) }
 }
+
+pub proof fn sealed_nodes_never_end(
+  choices: Choices,
+  sealed: [Int],
+  slots: [Int],
+  node: Int,
+  steps: Int,
+) {
+  require choices.is_sealed(sealed), sealed.has(node), choices.is_tree(slots)
+  decreases steps
+  claim not reaches_top(choices.sources(slots), node, steps)
+
+  if steps > 0 {
+    sealed_nodes_never_end(choices, sealed, slots, choices.source(slots[node]), steps - 1)
+  }
+}
