@@ -108,16 +108,10 @@ pub fn best_two(problem: Problem) -> BestTwo fails Invalid | NoTree {
   claim (fails Invalid) == not problem.is_valid()
   claim (fails NoTree) == (problem.is_valid() and not problem.has_tree())
   claim if succeeds { problem.is_best(result.best) }
+  claim if succeeds { problem.is_runner_up(result.runner_up, result.best.edges) }
 
   solution = problem.solve()
-  choices = solution.choices
-  best = problem.best_tree(solution)
-  slots = solution.runner_up() else return BestTwo { best, runner_up: none }
-  edges = choices.edges_of(slots)
-  BestTwo {
-    best,
-    runner_up: if problem.has_too_many_roots(edges) { none } else { problem.tree_of(edges) },
-  }
+  BestTwo { best: problem.best_tree(solution), runner_up: problem.runner_up_tree(solution) }
 }
 
 fn Problem.solve(self) -> Solution {
@@ -152,6 +146,7 @@ fn Problem.solve(self) -> Solution {
 fn Problem.best_tree(self, solution: Solution) -> Tree fails NoTree {
   proved require @is_valid(), solution.choices.restate(self)
   claim if succeeds { @is_best(result) } else { not @has_tree() }
+  claim if succeeds { result.edges == solution.choices.edges_of(solution.slots) }
 
   choices = solution.choices
   edges = choices.edges_of(solution.slots)
@@ -169,6 +164,32 @@ fn Problem.best_tree(self, solution: Solution) -> Tree fails NoTree {
   }
 
   @tree_of(edges)
+}
+
+fn Problem.runner_up_tree(self, solution: Solution) -> Tree? {
+  proved require @is_valid(), solution.choices.restate(self)
+  claim @is_runner_up(result, solution.choices.edges_of(solution.slots))
+
+  choices = solution.choices
+  spec best = choices.edges_of(solution.slots)
+  prove every rival: [Int?] {
+    if @permits(rival) and rival != best {
+      choices.is_tree(choices.slots_for(rival)) and choices.slots_for(rival) != solution.slots
+    }
+  } by {
+    tree_as_arcs(self, choices, rival)
+  }
+
+  slots = try solution.runner_up()
+  edges = choices.edges_of(slots)
+  proof arcs_as_tree(self, choices, slots, edges)
+  prove every rival: [Int?] {
+    if @permits(rival) and rival != best { @permits(edges) and @total(edges) <= @total(rival) }
+  } by {
+    order_is_kept(self, choices, slots, edges, rival)
+  }
+
+  if @has_too_many_roots(edges) { none } else { @tree_of(edges) }
 }
 
 fn Problem.has_too_many_roots(self, edges: [Int?]) -> Bool {

@@ -85,6 +85,17 @@ pub spec fn Problem.is_best(self, tree: Tree) -> Bool {
   }
 }
 
+// Whether a tree is the cheapest permitted one apart from `best`, or is none when there's no other.
+pub spec fn Problem.is_runner_up(self, runner_up: Tree?, best: [Int?]) -> Bool {
+  tree = runner_up else return every rival: [Int?] {
+    if @permits(rival) { rival == best }
+  }
+
+  @accepts(tree) and tree.edges != best and every rival: [Int?] {
+    if @permits(rival) and rival != best { tree.total <= @total(rival) }
+  }
+}
+
 pub spec fn Problem.has_tree(self) -> Bool {
   any edges: [Int?] { @permits(edges) }
 }

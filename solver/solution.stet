@@ -45,9 +45,31 @@ fn Solution.checked(take choices: Choices, take contraction: Contraction) -> Sol
 
 // Returns the arcs of the cheapest other tree, if there is one.
 pub fn Solution.runner_up(self) -> List<Int>? {
-  detour = try @cheapest_detour()
+  claim if result is some(slots) { @choices.is_tree(slots) and slots != @slots }
+  claim every rival: [Int] {
+    if @choices.is_tree(rival) and rival != @slots {
+      result is some(slots) and @choices.cost(slots) <= @choices.cost(rival)
+    }
+  }
+
+  least = @cheapest_detour()
+  prove every rival: [Int] {
+    if @choices.is_tree(rival) and rival != @slots {
+      least is some(found) and @choices.cost(rival) >= @choices.cost(@slots) + found.extra_cost
+    }
+  } by {
+    other_trees_take_detours(self, least, rival)
+  }
+
+  detour = try least
   arc = @choices.arc(detour.slot)
-  @contraction.reopen_through(detour.slot, arc.to, @tolls.group_of(detour.fork, arc.to))
+  slots = @contraction.reopen_through(detour.slot, arc.to, @tolls.group_of(detour.fork, arc.to))
+  is_other_tree = slots != @slots and @choices.shape_of(slots) is not none
+  if not is_other_tree or @choices.total(slots) != @tolls.total() + detour.extra_cost {
+    panic("the cheapest detour didn't give the runner-up")
+  }
+
+  slots
 }
 
 // A way to reach a node that leaves the best tree's way there at `fork`, and ends with another arc.
@@ -56,8 +78,12 @@ data Detour { slot: Size, fork: Size, extra_cost: i128 }
 // The groups that hold the fork are still entered as they were. So a detour's arc only saves the
 // tolls between the fork and its node.
 fn Solution.cheapest_detour(self) -> Detour? {
+  claim is_least(self, result, @choices.arcs.size)
+
   var cheapest: Detour? = none
   for slot, usable in @choices.arcs {
+    invariant is_least(self, cheapest, slot)
+
     arc = usable else continue
     fork = @shape.meet(arc.from, arc.to)
     if slot == @slots[arc.to] or fork == arc.to { continue }
