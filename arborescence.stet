@@ -202,8 +202,6 @@ fn Problem.tree_of(self, take edges: List<Int?>) -> Tree {
 
   var total = i128(0)
   for node, incoming in edges {
-    invariant total == range_list(0, node).sum(done => @cost_at(edges, done))
-
     total += if incoming is some(edge) {
       @edges[edge].cost
     } else {

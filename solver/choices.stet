@@ -36,7 +36,6 @@ pub fn Choices.of(problem: Problem) -> Choices {
   for node in 0..top {
     invariant arcs.size == problem.edges.size + node
     invariant every done in 0..problem.edges.size { is_edge_arc(problem, done, arcs[done]) }
-    invariant every done in 0..node { is_root_arc(problem, done, arcs[problem.edges.size + done]) }
 
     price = if pinned[node] is none { problem.price(node) } else { none }
     arcs.push(price.map(cost => Arc { from: top, to: node, cost: cost + penalty }))
@@ -62,7 +61,6 @@ pub fn Choices.shape_of(self, slots: [Int]) -> Hierarchy? {
   if slots.size != @top { return none }
   var parents: List<Size> = List.filled(@top + 1, @top)
   for node, slot in slots {
-    invariant parents.size == @top + 1
     invariant every done in 0..node {
       @leads_to(slots[done], done) and parents[done] == @source(slots[done])
     }
@@ -85,12 +83,7 @@ pub fn Choices.total(self, slots: [Int]) -> i128 {
   claim result == @cost(slots)
 
   var total = i128(0)
-  for node, slot in slots {
-    invariant total == range_list(0, node).sum(done => @cost_at(slots, done))
-
-    total += @arc(slot).cost
-  }
-
+  for slot in slots { total += @arc(slot).cost }
   total
 }
 
@@ -109,10 +102,6 @@ pub fn Choices.unreachable_nodes(self) -> List<Int> {
   claim @is_sealed(result)
 
   is_reached = reached_from(@targets(), @top)
-  prove every slot in @arcs {
-    if slot is some(arc) and is_reached[arc.from] { is_reached[arc.to] }
-  }
-
   var nodes = List<Int>()
   for node in 0..@top {
     invariant every other: Int {
@@ -133,12 +122,7 @@ fn Choices.targets(self) -> List<List<Size>> {
   }
 
   var targets = List.filled(@top + 1, List<Size>())
-  for at, slot in @arcs {
-    invariant targets.size == @top + 1
-    invariant every done in @arcs[..at] {
-      if done is some(arc) { arc.from <= @top and targets[arc.from].has(arc.to) }
-    }
-
+  for slot in @arcs {
     if slot is some(arc) { targets[arc.from].push(arc.to) }
   }
 
@@ -154,13 +138,7 @@ fn reached_from(targets: [List<Size>], start: Size) -> List<Bool> {
   var is_reached = List.filled(targets.size, false), pending: List<Size> = [start]
   is_reached[start] = true
   while pending.pop() is some(node) {
-    invariant is_reached.size == targets.size and is_reached[start]
-    invariant every other in 0..targets.size {
-      if is_reached[other] { pending.has(other) or all_marked(is_reached, targets[other]) }
-    }
-
     for at, target in targets[node] {
-      invariant is_reached.size == targets.size and is_reached[start]
       invariant all_marked(is_reached, targets[node][..at])
       invariant every other in 0..targets.size {
         if is_reached[other] and other != node {

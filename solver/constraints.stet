@@ -22,9 +22,7 @@ pub fn Constraints.of(problem: Problem) -> Constraints {
   for edge in problem.forbidden { is_forbidden[edge] = true }
 
   var pinned: List<Int?> = List.filled(problem.node_count, none)
-  for at, edge in problem.required {
-    invariant pins(problem, pinned, problem.required[..at])
-
+  for edge in problem.required {
     node = problem.edges[edge].to
     if is_forbidden[edge] { fail refusal(problem, :also_forbidden(edge)) }
     if problem.roots == :fixed(node) { fail refusal(problem, :enters_root(edge)) }

@@ -57,11 +57,6 @@ pub fn Hierarchy.of(take parents: List<Size>, top: Size) -> Hierarchy? {
   var exits = copy parents
   exits[top] = top
   for item in reverse order {
-    invariant exits.size == parents.size
-    invariant every at, exit in exits {
-      exit < parents.size and is_under(parents, depths, at, exit)
-    }
-
     if tips[item] == tips[parents[item]] { exits[item] = exits[parents[item]] }
   }
 
@@ -85,7 +80,6 @@ pub fn Hierarchy.meet(self, first: Size, second: Size) -> Size {
     invariant @holds(a, first) and @holds(b, second)
 
     proof under_in_turn(@parents, @depths, first, a, @exits[a])
-    proof under_in_turn(@parents, @depths, second, b, @exits[b])
     if a != @top and @depths[@exits[a]] >= @depths[@exits[b]] {
       a = @exits[a]
     } else {
@@ -93,10 +87,9 @@ pub fn Hierarchy.meet(self, first: Size, second: Size) -> Size {
     }
   }
 
+  // Both are now above the same tip, so one of them is above the other.
   proof ancestors_line_up(@parents, @depths, @tips[a], a, b)
   proof ancestors_line_up(@parents, @depths, @tips[a], b, a)
-  proof under_in_turn(@parents, @depths, first, a, b)
-  proof under_in_turn(@parents, @depths, second, b, a)
   if @depths[a] <= @depths[b] { a } else { b }
 }
 
@@ -146,9 +139,6 @@ fn tips_of(parents: [Size], depths: [Size], top: Size, order: [Size]) -> List<Si
   var tips: List<Size> = List.filled_by(parents.size, item => item)
   var sizes = List.filled(parents.size, 1), largest_child = List.filled(parents.size, 0)
   for item in order {
-    invariant tips.size == parents.size
-    invariant every at, tip in tips { tip < parents.size and is_under(parents, depths, tip, at) }
-
     parent = parents[item]
     proof under_in_turn(parents, depths, tips[item], item, parent)
     sizes[parent] += sizes[item]

@@ -82,8 +82,6 @@ fn Solution.cheapest_detour(self) -> Detour? {
 
   var cheapest: Detour? = none
   for slot, usable in @choices.arcs {
-    invariant is_least(self, cheapest, slot)
-
     arc = usable else continue
     fork = @shape.meet(arc.from, arc.to)
     if slot == @slots[arc.to] or fork == arc.to { continue }

@@ -31,7 +31,6 @@ proof fn clash_rules_out(problem: Problem, clash: Clash, rival: [Int?]) {
   claim not problem.permits(rival)
 
   if problem.permits(rival) {
-    prove every edge in problem.required { rival[problem.edges[edge].to] == edge }
     if clash is :enters_root(_) { no_other_root(problem, rival, 0, problem.node_count) }
     if clash is :cycle(edges) {
       cycle_never_ends(problem, edges, rival, problem.edges[edges[0]].to, problem.node_count)

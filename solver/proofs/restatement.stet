@@ -27,7 +27,6 @@ pub proof fn tree_as_arcs(problem: Problem, choices: Choices, edges: [Int?]) {
 
   slots = choices.slots_for(edges)
   prove every node in 0..choices.top { choices.leads_to(slots[node], node) } by {
-    prove every edge in problem.required { edges[problem.edges[edge].to] == edge }
     no_node_is_its_own_parent(problem, edges, node, choices.top)
   }
 

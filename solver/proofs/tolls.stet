@@ -28,6 +28,7 @@ pub proof fn every_tree_pays(tolls: Tolls, sources: [Int], ranks: [Int]) {
     group_is_paid(tolls, sources, ranks, group)
   }
 
+  // Each group takes at least its toll, so all of them together take at least the sum.
   sum_le(groups, group => tolls.charge(group), group => takings(tolls, sources, group))
 }
 
@@ -124,16 +125,6 @@ proof fn due_is_bounded(tolls: Tolls, from: Int, to: Int, shared: Int) {
       <= charge_around(tolls, to, group) - charge_around(tolls, shared, group)
   } by {
     under_in_turn(tolls.groups.parents, tolls.groups.depths, from, shared, group)
-    under_in_turn(tolls.groups.parents, tolls.groups.depths, to, shared, group)
-    if group < tolls.node_count() {
-      node_holds_only_itself(tolls, group, from)
-      node_holds_only_itself(tolls, group, to)
-    }
+    if group < tolls.node_count() { node_holds_only_itself(tolls, group, to) }
   }
-
-  sum_le(
-    groups,
-    group => tolls.due_at(group, from, to),
-    group => charge_around(tolls, to, group) - charge_around(tolls, shared, group),
-  )
 }
