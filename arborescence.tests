@@ -164,3 +164,17 @@ test "the runner-up keeps to the required and forbidden edges" {
   expect best_two(triangle([], [1])).runner_up is none
   expect best_two(triangle([2], [2])) fails NoTree.clash(:also_forbidden(2))
 }
+
+test "each refusal says what's wrong" {
+  expect "{NoTree.unreachable([2, 3])}" == "no root can reach the nodes [2, 3]"
+  expect "{NoTree.no_common_root([[0], [1, 2]])}"
+    == "each of the groups [[0], [1, 2]] would need its own root"
+  expect "{NoTree.clash(:also_forbidden(1))}" == "the required edge 1 is also forbidden"
+  expect "{NoTree.clash(:enters_root(1))}" == "the required edge 1 leads to the root"
+  expect "{NoTree.clash(:same_target(1, 2))}" == "the required edges 1 and 2 lead to the same node"
+  expect "{NoTree.clash(:cycle([1, 2]))}" == "the required edges [1, 2] form a loop"
+  expect "{Invalid.edge_leaves_graph(1)}" == "an end of edge 1 isn't a node"
+  expect "{Invalid.no_such_edge(9)}" == "there's no edge 9 to require or forbid"
+  expect "{Invalid.no_such_root(9)}" == "the root 9 isn't a node"
+  expect "{Invalid.wrong_price_count(2)}" == "there are 2 prices, and not one for each node"
+}

@@ -7,12 +7,7 @@ fn expect_agreement(problem: Problem) {
   trees = model.all_trees(problem)
   best = cheapest(problem) catch arborescence.NoTree(reason) {
     expect trees.is_empty()
-    match reason {
-      :unreachable(nodes) => expect nodes == model.unreachable_nodes(problem)
-      :no_common_root(groups) => expect groups.size > 1 and groups == model.sealed_groups(problem)
-      :clash(clash) => expect model.is_real(problem, clash)
-    }
-
+    expect model.explains(problem, reason)
     return
   }
 

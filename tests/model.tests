@@ -1,7 +1,7 @@
 // A slow model, written from the spec's words. It tries every way of giving each node an incoming
 // edge or none, and shares no code with the package.
 
-import arborescence { Clash, Problem, Tree }
+import arborescence { Clash, NoTree, Problem, Tree }
 
 // Returns every permitted tree, cheapest first.
 pub fn all_trees(problem: Problem) -> List<Tree> {
@@ -50,6 +50,15 @@ fn ends_at_root(parents: [Int?], start: Int) -> Bool {
   false
 }
 
+// Whether a refusal names the right nodes or edges.
+pub fn explains(problem: Problem, reason: NoTree) -> Bool {
+  match reason {
+    :unreachable(named) => not named.is_empty() and named == unreachable_nodes(problem)
+    :no_common_root(groups) => groups.size > 1 and groups == sealed_groups(problem)
+    :clash(clash) => is_real(problem, clash)
+  }
+}
+
 // Returns the nodes that some path from one of the starts leads to, and the starts themselves.
 fn reached_from(problem: Problem, starts: [Int]) -> Set<Int> {
   var reached = Set.of(starts)
@@ -70,7 +79,7 @@ fn required_into(problem: Problem, node: Int) -> List<Int> {
 
 fn nodes(problem: Problem) -> List<Int> { List.filled_by(problem.node_count, node => node) }
 
-pub fn unreachable_nodes(problem: Problem) -> List<Int> {
+fn unreachable_nodes(problem: Problem) -> List<Int> {
   may_be_root = nodes(problem)
     .filter(node => price(problem, node) is not none and required_into(problem, node).is_empty())
   reached = reached_from(problem, may_be_root)
@@ -79,7 +88,7 @@ pub fn unreachable_nodes(problem: Problem) -> List<Int> {
 
 // Returns the smallest groups that can't be reached from outside. A node is in one if it reaches
 // every node that reaches it.
-pub fn sealed_groups(problem: Problem) -> List<List<Int>> {
+fn sealed_groups(problem: Problem) -> List<List<Int>> {
   reach = nodes(problem).map(node => reached_from(problem, [node]))
   var groups = List<List<Int>>()
   for node in nodes(problem) {
@@ -91,7 +100,7 @@ pub fn sealed_groups(problem: Problem) -> List<List<Int>> {
 }
 
 // Whether the edges are required, and clash in the way that's named.
-pub fn is_real(problem: Problem, clash: Clash) -> Bool {
+fn is_real(problem: Problem, clash: Clash) -> Bool {
   edges = problem.edges
   match clash {
     :also_forbidden(edge) => problem.required.has(edge) and problem.forbidden.has(edge)
