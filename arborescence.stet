@@ -36,6 +36,10 @@ pub data Tree {
 
 // Returns the nodes that have no parent, in order.
 pub fn Tree.roots(self) -> List<Int> {
+  claim every node: Int {
+    result.has(node) == (0 <= node < @parents.size and @parents[node] is none)
+  }
+
   var roots = List<Int>()
   for node, parent in @parents {
     if parent is none { roots.push(node) }

@@ -38,7 +38,7 @@ proof fn clash_rules_out(problem: Problem, clash: Clash, rival: [Int?]) {
   }
 }
 
-proof fn no_other_root(problem: Problem, edges: [Int?], node: Int, limit: Int) {
+pub proof fn no_other_root(problem: Problem, edges: [Int?], node: Int, limit: Int) {
   require problem.is_spanned_by(edges), problem.ends_at_root(edges, node, limit)
   decreases limit
   claim if problem.roots is :fixed(root) { 0 <= root < edges.size and edges[root] is none }

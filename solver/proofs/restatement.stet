@@ -70,7 +70,7 @@ pub proof fn order_is_kept(
   }
 }
 
-proof fn no_node_is_its_own_parent(problem: Problem, edges: [Int?], node: Int, limit: Int) {
+pub proof fn no_node_is_its_own_parent(problem: Problem, edges: [Int?], node: Int, limit: Int) {
   require problem.ends_at_root(edges, node, limit)
   decreases limit
   claim if edges[node] is some(edge) { problem.edges[edge].from != node }

@@ -1,0 +1,39 @@
+// Harms that must never happen, in terms of what a caller reads and not of the rules in rules.stet.
+// This file is only here for its proofs.
+
+import ./arborescence { Problem, Tree, best_two, cheapest }
+import ./solver/choices { no_node_is_its_own_parent }
+import ./solver/constraints { no_other_root }
+
+pub fn parents_are_other_nodes(problem: Problem) -> Tree {
+  claim if succeeds {
+    every node, parent in result.parents {
+      if parent is some(other) { 0 <= other < problem.node_count and other != node }
+    }
+  }
+
+  tree = cheapest(problem)
+  prove every node, parent in tree.parents { parent != node } by {
+    no_node_is_its_own_parent(problem, tree.edges, node, problem.node_count)
+  }
+
+  tree
+}
+
+pub fn fixed_root_is_the_only_root(problem: Problem) -> List<Int> {
+  claim if succeeds and problem.roots is :fixed(root) {
+    result.has(root) and every node in result { node == root }
+  }
+
+  tree = cheapest(problem)
+  proof if problem.node_count > 0 { no_other_root(problem, tree.edges, 0, problem.node_count) }
+  tree.roots()
+}
+
+pub fn runner_up_never_beats_the_best(problem: Problem) -> Bool {
+  claim if succeeds { result }
+
+  two = best_two(problem)
+  other = two.runner_up else return true
+  other.total >= two.best.total and two.best.total == cheapest(problem).total
+}
