@@ -17,3 +17,12 @@
    named really are the cause.
 5. The runner-up is a different permitted tree, and only the best tree can cost less. It's missing
    only when there is no other tree.
+
+## Other rules that a user would notice
+- The same problem always gets the same answer, but which of several tied trees wins isn't promised.
+- An invalid problem is reported before a clash, and a clash before unreachable nodes. If there are
+  several clashes, only one is named.
+- Listing an edge twice as required, or twice as forbidden, is the same as listing it once.
+- Nodes are named in rising order, and groups in the order of their lowest nodes.
+- A graph with no nodes has the empty tree, whose total is 0, unless its root is fixed.
+- A required edge from a node to itself is a clash, since it's a loop of one edge.
