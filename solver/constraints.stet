@@ -21,6 +21,9 @@ pub fn Constraints.of(problem: Problem) -> Constraints {
   var is_forbidden = List.filled(problem.edges.size, false)
   for edge in problem.forbidden { is_forbidden[edge] = true }
 
+  // The prover can do without this step, but only after a long search.
+  prove marks_forbidden(problem, is_forbidden)
+
   var pinned: List<Int?> = List.filled(problem.node_count, none)
   for edge in problem.required {
     node = problem.edges[edge].to
