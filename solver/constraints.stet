@@ -21,11 +21,14 @@ pub fn Constraints.of(problem: Problem) -> Constraints {
   var is_forbidden = List.filled(problem.edges.size, false)
   for edge in problem.forbidden { is_forbidden[edge] = true }
 
-  // The prover can do without this step, but only after a long search.
+  // Exactly the forbidden edges are marked.
   prove marks_forbidden(problem, is_forbidden)
 
   var pinned: List<Int?> = List.filled(problem.node_count, none)
-  for edge in problem.required {
+  for at, edge in problem.required {
+    // The required edges so far are pinned, and no others.
+    invariant pins(problem, pinned, problem.required[..at])
+
     node = problem.edges[edge].to
     if is_forbidden[edge] { fail refusal(problem, :also_forbidden(edge)) }
     if problem.roots == :fixed(node) { fail refusal(problem, :enters_root(edge)) }
