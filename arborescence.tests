@@ -140,6 +140,16 @@ test "an edge that isn't there can't be required or forbidden" {
   expect cheapest(triangle([], [edge])) fails Invalid.no_such_edge(edge)
 }
 
+test "an invalid problem comes before a clash, and a clash before unreachable nodes" {
+  // No edge leads to the fourth node.
+  roots = each(Roots.fixed(0), Roots.free, Roots.priced([0, 0, 0, none]))
+  problem = Problem { ..triangle([2, 3], []), node_count: 4, roots }
+  expect cheapest(Problem { ..problem, forbidden: [6] }) fails Invalid.no_such_edge(6)
+  expect cheapest(problem) fails NoTree.clash(:cycle([3, 2]))
+  expect cheapest(Problem { ..problem, required: [2] }) fails NoTree(reason)
+    and reason == if roots is :free { :no_common_root([[0, 1, 2], [3]]) } else { :unreachable([3]) }
+}
+
 test "the runner-up may turn a whole path round" {
   rows = [(0, 1, 9), (1, 2, 1), (2, 3, 1), (0, 3, 10), (3, 2, 1), (2, 1, 1)]
   two = best_two(from_zero(4, rows))

@@ -1,13 +1,14 @@
-import arborescence { Problem, best_two, cheapest }
+import arborescence { Edge, NoTree, Problem, Roots, best_two, cheapest }
 import random
 import ./model
 import ./samples { constrain, random_problem }
 
 fn expect_agreement(problem: Problem) {
   trees = model.all_trees(problem)
-  best = cheapest(problem) catch arborescence.NoTree(reason) {
+  best = cheapest(problem) catch NoTree(reason) {
     expect trees.is_empty()
     expect model.explains(problem, reason)
+    expect best_two(problem) fails NoTree(same) and same == reason
     return
   }
 
@@ -31,4 +32,16 @@ test "small problems get the answer that trying every tree gives" (seed: Int) {
       expect_agreement(problem)
     }
   }
+}
+
+test "the model won't take a loop of required edges for unreachable nodes" {
+  edges: List<Edge> = [Edge { from: 1, to: 2, cost: 0 }, Edge { from: 2, to: 1, cost: 0 }]
+  problem = Problem { node_count: 3, edges, roots: :fixed(0), required: [0, 1] }
+  expect model.explains(problem, :clash(:cycle([0, 1])))
+  expect not model.explains(problem, :unreachable([1, 2]))
+}
+
+test "the model won't ask for a common root unless the root is free" {
+  problem = Problem { node_count: 2, edges: [], roots: each(Roots.free, Roots.fixed(0)) }
+  expect model.explains(problem, :no_common_root([[0], [1]])) == (problem.roots is :free)
 }

@@ -50,13 +50,27 @@ fn ends_at_root(parents: [Int?], start: Int) -> Bool {
   false
 }
 
-// Whether a refusal names the right nodes or edges.
+// Whether a refusal names the right nodes or edges. A clash comes before any other reason.
 pub fn explains(problem: Problem, reason: NoTree) -> Bool {
+  if has_clash(problem) { return reason is :clash(clash) and is_real(problem, clash) }
   match reason {
     :unreachable(named) => not named.is_empty() and named == unreachable_nodes(problem)
-    :no_common_root(groups) => groups.size > 1 and groups == sealed_groups(problem)
-    :clash(clash) => is_real(problem, clash)
+    :no_common_root(groups) =>
+      problem.roots is :free and groups.size > 1 and groups == sealed_groups(problem)
+    :clash(_) => false
   }
+}
+
+fn has_clash(problem: Problem) -> Bool {
+  var parents: List<Int?> = List.filled(problem.node_count, none)
+  for index in problem.required {
+    edge = problem.edges[index]
+    if problem.forbidden.has(index) or problem.roots == :fixed(edge.to) { return true }
+    if required_into(problem, edge.to).any(other => other != index) { return true }
+    parents[edge.to] = edge.from
+  }
+
+  nodes(problem).any(node => not ends_at_root(parents, node))
 }
 
 // Returns the nodes that some path from one of the starts leads to, and the starts themselves.
