@@ -1,13 +1,25 @@
-// Solves large problems in the shapes that would slow a careless solver down or overflow its stack,
-// and prints how long each took. An argument multiplies their sizes.
+// Solves or refuses large problems, in the shapes that would slow a careless solver down or
+// overflow its stack. Each has to get the right answer within a limit on time and on memory. An
+// argument multiplies their sizes.
 
-import arborescence { Edge, Problem, best_two }
+import arborescence { Edge, NoTree, Problem, best_two }
 import random
+import tasks
 
-data WrongTotals { shape: Text, best: i128, runner_up: i128? }
+// A call may take as long as sorting this many numbers for each node and edge, which makes the
+// limit fit the machine. That's about four times what the slowest shape needs, and work that grows
+// with the square of the size takes far longer.
+const numbers_sorted_per_item = 80
 
-// A problem, with the totals of its two best trees if they're known.
-data Case { shape: Text, problem: Problem, totals: (i128, i128)? = none }
+// This is the runtime's cap, for each node and edge. It's about twice what any shape needs.
+const bytes_per_item = 500
+
+type Outcome = totals(i128, i128?) | refused(NoTree)
+
+// The outcome is none if all that's known is that there are two trees.
+data Case { shape: Text, problem: Problem, outcome: Outcome? = none }
+
+type Fault = wrong_outcome(Text) | too_slow(Text)
 
 // Every loop of favorites lies inside the next, and the only ways in are at the two ends.
 fn nested(size: Size) -> Case {
@@ -21,16 +33,48 @@ fn nested(size: Size) -> Case {
   }
 
   problem = Problem { node_count: size + 1, edges, roots: :fixed(0) }
-  Case { shape: "nested loops", problem, totals: (4 * size - 1, 5 * size - 2) }
+  Case { shape: "nested loops", problem, outcome: :totals(4 * size - 1, 5 * size - 2) }
+}
+
+// One loop takes in the nodes one at a time, and each brings an arc that stays in the loop's heap.
+// Each node's favorite is the innermost one, so that has to be looked up from far outside.
+fn snowball(size: Size) -> Case {
+  var edges = List<Edge>()
+  for node in 1..size {
+    edges.push(Edge { from: 0, to: node, cost: 0 })
+    edges.push(Edge { from: node, to: 0, cost: node })
+  }
+
+  roots = arborescence.Roots.priced(List.filled_by(size, node => some(size * size + node)))
+  problem = Problem { node_count: size, edges, roots }
+  Case { shape: "snowball", problem, outcome: :totals(size * size, size * size + 2) }
+}
+
+// The best tree is a long path with a leaf on each node. Each leaf has an edge to the first one, so
+// the common ancestor of its ends is a long way up.
+fn comb(size: Size) -> Case {
+  var edges = List<Edge>()
+  for node in 0..size {
+    if node > 0 { edges.push(Edge { from: node - 1, to: node, cost: 0 }) }
+    edges.push(Edge { from: node, to: size + node, cost: 0 })
+    edges.push(Edge { from: size + node, to: size, cost: node })
+  }
+
+  problem = Problem { node_count: 2 * size, edges, roots: :fixed(0) }
+  Case { shape: "comb", problem, outcome: :totals(0, 1) }
+}
+
+fn ring_edges(size: Size) -> List<Edge> {
+  List.filled_by(size, node => Edge { from: node, to: (node + 1) % size, cost: node })
 }
 
 // One loop through every node, most of it required.
 fn ring(size: Size) -> Case {
-  edges = List.filled_by(size, node => Edge { from: node, to: (node + 1) % size, cost: node })
+  edges = ring_edges(size)
   required = List.filled_by(size - 2, edge => edge)
   whole = edges.sum(edge => edge.cost)
   problem = Problem { node_count: size, edges, roots: :free, required }
-  Case { shape: "one ring", problem, totals: (whole - (size - 1), whole - (size - 2)) }
+  Case { shape: "one ring", problem, outcome: :totals(whole - (size - 1), whole - (size - 2)) }
 }
 
 fn sparse(size: Size) -> Case {
@@ -52,25 +96,88 @@ fn complete(size: Size) -> Case {
   Case { shape: "complete", problem: Problem { node_count: size, edges, roots: :free } }
 }
 
-fn run(case: Case) {
-  Case { shape, problem, totals } = case
-  start = Clock.monotonic()
-  two = best_two(problem)
-  took = Clock.monotonic() - start
-  Console.print("{shape}: {problem.node_count} nodes and {problem.edges.size} edges in {took}")
+fn required_ring(size: Size) -> Case {
+  required = List.filled_by(size, edge => edge)
+  problem = Problem { node_count: size, edges: ring_edges(size), roots: :free, required }
+  Case { shape: "required ring", problem, outcome: :refused(:clash(:cycle(required.reversed()))) }
+}
 
-  best = two.best.total
-  runner_up = two.runner_up?.total
-  is_right =
-    runner_up is some(second) and best <= second and (totals is none or totals == (best, second))
-  if not is_right { fail WrongTotals { shape, best, runner_up } }
+// The second half of the ring's edges are forbidden.
+fn broken_ring(size: Size) -> Case {
+  half = size / 2
+  forbidden = List.filled_by(size - half, at => half + at)
+  problem = Problem { node_count: size, edges: ring_edges(size), roots: :fixed(0), forbidden }
+  Case { shape: "broken ring", problem, outcome: :refused(:unreachable(forbidden[1..])) }
+}
+
+// The first half of the nodes are one group, and the others are in pairs that each lead into it,
+// apart from the last node, which is alone.
+fn islands(size: Size) -> Case {
+  Case { problem, .. } = snowball(size / 2)
+  var edges = copy problem.edges, groups = List<List<Int>>()
+  for node in problem.node_count..size by 2 {
+    edges.push(Edge { from: node, to: node + 1, cost: 0 })
+    edges.push(Edge { from: node + 1, to: node, cost: 0 })
+    edges.push(Edge { from: node, to: node - problem.node_count, cost: Int.max_value() })
+    groups.push([node, node + 1])
+  }
+
+  Case {
+    shape: "islands",
+    problem: Problem { node_count: size + 1, edges, roots: :free },
+    outcome: :refused(:no_common_root(groups + [[size]])),
+  }
+}
+
+fn outcome_of(problem: Problem) -> Outcome {
+  two = best_two(problem) catch NoTree(reason) { return :refused(reason) }
+  :totals(two.best.total, two.runner_up?.total)
+}
+
+fn is_right(case: Case, outcome: Outcome) -> Bool {
+  if case.outcome is some(expected) { return outcome == expected }
+  outcome is :totals(best, some(second)) and best <= second
+}
+
+fn time_to_sort(count: Size) -> Duration {
+  var rng = random.new(3), numbers = List<Int>()
+  for _ in 0..count { numbers.push(rng.below(1 << 60)) }
+  start = Clock.monotonic()
+  numbers.sort_with((a, b) => a < b)
+  took = Clock.monotonic() - start
+  if not numbers.is_sorted() { panic("the numbers were sorted") }
+  took
+}
+
+// A busy machine can slow any one call down, so a case only fails if it's slow three times running.
+fn run(case: Case) {
+  Case { shape, problem, .. } = case
+  items = problem.node_count + problem.edges.size
+  for _ in 0..3 {
+    limit = time_to_sort(items) * numbers_sorted_per_item
+    limits = tasks.Limits { cpu: :total(limit * 10), memory: items * bytes_per_item }
+    start = Clock.monotonic()
+    outcome = tasks.isolated(limits, () => outcome_of(problem))
+    took = Clock.monotonic() - start
+    size = "{problem.node_count} nodes and {problem.edges.size} edges"
+    Console.print("{shape}: {size} in {took}, of {limit} allowed")
+    if not is_right(case, outcome) { fail Fault.wrong_outcome(shape) }
+    if took <= limit { return }
+  }
+
+  fail Fault.too_slow(shape)
 }
 
 fn main() {
   scale = Env.args().first().map(arg => arg.to_int() else panic("the scale is a number")) else 1
   size = 100_000 * scale
   run(nested(size))
+  run(snowball(size))
+  run(comb(size))
   run(ring(size))
   run(sparse(size))
   run(complete(2 * size.isqrt()))
+  run(required_ring(size))
+  run(broken_ring(size))
+  run(islands(size))
 }
