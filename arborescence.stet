@@ -102,6 +102,8 @@ Invalid is Shown {
 pub fn cheapest(problem: Problem) -> Tree fails Invalid | NoTree {
   claim (fails Invalid) == not problem.is_valid()
   claim (fails NoTree) == (problem.is_valid() and not problem.has_tree())
+  claim if fails Invalid(mistake) { problem.has_mistake(mistake) }
+  claim if fails NoTree(reason) { problem.is_explained_by(reason) }
   claim if succeeds { problem.is_best(result) }
 
   problem.best_tree(problem.solve())
@@ -111,6 +113,8 @@ pub fn cheapest(problem: Problem) -> Tree fails Invalid | NoTree {
 pub fn best_two(problem: Problem) -> BestTwo fails Invalid | NoTree {
   claim (fails Invalid) == not problem.is_valid()
   claim (fails NoTree) == (problem.is_valid() and not problem.has_tree())
+  claim if fails Invalid(mistake) { problem.has_mistake(mistake) }
+  claim if fails NoTree(reason) { problem.is_explained_by(reason) }
   claim if succeeds { problem.is_best(result.best) }
   claim if succeeds { problem.is_runner_up(result.runner_up, result.best.edges) }
 
@@ -120,8 +124,9 @@ pub fn best_two(problem: Problem) -> BestTwo fails Invalid | NoTree {
 
 fn Problem.solve(self) -> Solution {
   claim (fails Invalid) == not @is_valid()
-  claim if fails NoTree(_) { not @has_tree() }
-  claim if succeeds { result.choices.restate(self) }
+  claim if fails Invalid(mistake) { @has_mistake(mistake) }
+  claim if fails NoTree(reason) { @is_explained_by(reason) and not @has_tree() }
+  claim if succeeds { result.choices.restate(self) and @is_free_of_clashes() }
 
   @validate()
   choices = Choices.of(self)
@@ -148,8 +153,9 @@ fn Problem.solve(self) -> Solution {
 
 // Fails if even the cheapest arcs need a second free root.
 fn Problem.best_tree(self, solution: Solution) -> Tree fails NoTree {
-  proved require @is_valid(), solution.choices.restate(self)
+  proved require @is_valid(), @is_free_of_clashes(), solution.choices.restate(self)
   claim if succeeds { @is_best(result) } else { not @has_tree() }
+  claim if fails NoTree(reason) { @is_explained_by(reason) }
   claim if succeeds { result.edges == solution.choices.edges_of(solution.slots) }
 
   choices = solution.choices
@@ -230,6 +236,9 @@ fn Problem.has_node(self, node: Int) -> Bool { 0 <= node < @node_count }
 
 fn Problem.validate(self) fails Invalid {
   claim succeeds == @is_valid()
+  claim if fails Invalid(mistake) { @has_mistake(mistake) }
+  claim never panics
+  claim terminates
 
   if @edges.find_where(edge => not (@has_node(edge.from) and @has_node(edge.to))) is some(edge) {
     fail :edge_leaves_graph(edge)

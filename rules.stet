@@ -99,3 +99,51 @@ pub spec fn Problem.is_runner_up(self, runner_up: Tree?, best: [Int?]) -> Bool {
 pub spec fn Problem.has_tree(self) -> Bool {
   any edges: [Int?] { @permits(edges) }
 }
+
+// Whether the problem has the mistake that's named.
+pub spec fn Problem.has_mistake(self, mistake: Invalid) -> Bool {
+  match mistake {
+    :edge_leaves_graph(index) => @edges.get(index) is some(edge)
+      and not (0 <= edge.from < @node_count and 0 <= edge.to < @node_count)
+    :no_such_edge(edge) =>
+      (@required.has(edge) or @forbidden.has(edge)) and not 0 <= edge < @edges.size
+    :no_such_root(node) => @roots == :fixed(node) and not 0 <= node < @node_count
+    :wrong_price_count(count) =>
+      @roots is :priced(prices) and count == prices.size and count != @node_count
+  }
+}
+
+// Whether a refusal names its cause. A clash comes before any other reason.
+pub spec fn Problem.is_explained_by(self, reason: NoTree) -> Bool {
+  match reason {
+    :clash(clash) => @has_clash(clash)
+    :unreachable(_) | :no_common_root(_) => @is_free_of_clashes()
+  }
+}
+
+// Whether the edges are required, and clash in the way that's named.
+pub spec fn Problem.has_clash(self, clash: Clash) -> Bool {
+  match clash {
+    :also_forbidden(edge) => @required.has(edge) and @forbidden.has(edge)
+    :enters_root(edge) => @required.has(edge) and @roots is :fixed(root) and @target(edge) == root
+    :same_target(a, b) =>
+      a != b and @required.has(a) and @required.has(b) and @target(a) == @target(b)
+    :cycle(edges) => @is_required_cycle(edges)
+  }
+}
+
+pub spec fn Problem.is_free_of_clashes(self) -> Bool {
+  every clash: Clash { not @has_clash(clash) }
+}
+
+// Whether the edges are required, each begins where the next one ends, and they go round just once.
+pub spec fn Problem.is_required_cycle(self, edges: [Int]) -> Bool {
+  edges.size > 0
+    and (every edge in edges { @required.has(edge) })
+    and (every at in 1..edges.size { @source(edges[at - 1]) == @target(edges[at]) })
+    and @source(edges[edges.size - 1]) == @target(edges[0])
+    and edges.all_distinct(edge => @target(edge))
+}
+
+pub spec fn Problem.source(self, edge: Int) -> Int { @edges.get(edge)?.from else -1 }
+pub spec fn Problem.target(self, edge: Int) -> Int { @edges.get(edge)?.to else -1 }

@@ -3,7 +3,7 @@
 
 part proofs/choices, proofs/restatement
 
-import ../arborescence { Problem, root_count }
+import ../arborescence { NoTree, Problem, root_count }
 import ./constraints { Constraints }
 import ./hierarchy { Hierarchy }
 
@@ -17,8 +17,10 @@ pub data Choices { top: Size, arcs: List<Arc?> }
 // An edge is required by leaving out every other arc to its node. Fails if required edges clash.
 pub fn Choices.of(problem: Problem) -> Choices {
   proved require problem.is_valid()
-  claim if succeeds { result.restate(problem) }
-  claim if fails { not problem.has_tree() }
+  claim if succeeds { result.restate(problem) and problem.is_free_of_clashes() }
+  claim if fails NoTree(reason) { problem.is_explained_by(reason) and not problem.has_tree() }
+  claim never panics
+  claim terminates
 
   Constraints { is_forbidden, pinned } = Constraints.of(problem)
   top = problem.node_count

@@ -16,7 +16,10 @@ pub fn Constraints.of(problem: Problem) -> Constraints {
     marks_forbidden(problem, result.is_forbidden) and pins(problem, result.pinned, problem.required)
   }
 
-  claim if fails { not problem.has_tree() }
+  claim if succeeds { problem.is_free_of_clashes() }
+  claim if fails NoTree(reason) { problem.is_explained_by(reason) and not problem.has_tree() }
+  claim never panics
+  claim terminates
 
   var is_forbidden = List.filled(problem.edges.size, false)
   for edge in problem.forbidden { is_forbidden[edge] = true }
@@ -45,8 +48,8 @@ pub fn Constraints.of(problem: Problem) -> Constraints {
 
 // Every clash is reported through here, so that each has to be proved real.
 fn refusal(problem: Problem, take clash: Clash) -> NoTree {
-  proved require problem.is_valid(), is_real(problem, clash)
-  claim not problem.has_tree()
+  proved require problem.is_valid(), problem.has_clash(clash)
+  claim problem.is_explained_by(result) and not problem.has_tree()
 
   prove every rival: [Int?] { not problem.permits(rival) } by {
     clash_rules_out(problem, clash, rival)
@@ -57,37 +60,53 @@ fn refusal(problem: Problem, take clash: Clash) -> NoTree {
 
 // Returns the edges of a loop among the required ones, each followed by the one that leads to it.
 fn find_cycle(problem: Problem, pinned: [Int?]) -> List<Int>? {
-  proved require pins(problem, pinned, problem.required)
-  claim if result is some(edges) { is_required_cycle(problem, edges) }
+  proved require problem.is_valid(), pins(problem, pinned, problem.required)
+  claim if result is some(edges) { problem.is_required_cycle(edges) }
+  claim if result is none {
+    every cycle: [Int] { not problem.is_required_cycle(cycle) }
+  }
 
-  start = try find_node_on_cycle(problem, pinned)
-  var edges = List<Int>(), node = start
-  loop {
-    invariant node == start or edges.size > 0
-    invariant edges.is_empty() or leads_to_any(problem, edges, start)
-    invariant every edge in edges {
-      problem.required.has(edge)
-        and (problem.edges[edge].from == node
-          or leads_to_any(problem, edges, problem.edges[edge].from))
+  claim never panics
+  claim terminates
+
+  var is_seen = List.filled(pinned.size, false), walk = List<Int>()
+  for start in 0..pinned.size {
+    invariant is_seen.size == pinned.size
+    invariant every node in 0..start { is_seen[node] or pinned[node] is none }
+    invariant every cycle: [Int] {
+      if problem.is_required_cycle(cycle) { is_unseen(problem, is_seen, cycle) }
     }
 
-    edge = pinned[node] else panic("a node on a loop has a required edge")
-    edges.push(edge)
-    node = problem.edges[edge].from
-    if node == start { return edges }
-  }
-}
-
-fn find_node_on_cycle(problem: Problem, pinned: [Int?]) -> Size? {
-  var first_walk: List<Int?> = List.filled(pinned.size, none)
-  for start in 0..pinned.size {
+    spec was_seen = is_seen
     var node: Size = start
-    while first_walk[node] is none and pinned[node] is some(edge) {
-      first_walk[node] = start
+    walk.clear()
+    while not is_seen[node] and pinned[node] is some(edge) {
+      invariant is_seen.size == pinned.size and node < pinned.size
+      invariant is_walk(problem, walk, node) and (node == start or is_seen[start])
+      invariant every other, was in was_seen {
+        is_seen[other] == (was or leads_to_any(problem, walk, other))
+      }
+
+      decreases is_seen.count(seen => not seen)
+
+      is_seen[node] = true
+      walk.push(edge)
       node = problem.edges[edge].from
     }
 
-    if first_walk[node] == start { return node }
+    if walk.find_where(edge => problem.edges[edge].to == node) is some(at) {
+      return copy walk[at..]
+    }
+
+    prove every cycle: [Int] {
+      if problem.is_required_cycle(cycle) { is_unseen(problem, is_seen, cycle) }
+    } by {
+      prove every edge in cycle { not leads_to_any(problem, walk, problem.target(edge)) } by {
+        if walk.find_where(step => problem.target(step) == problem.target(edge)) is some(at) {
+          walk_stays_on_cycle(problem, pinned, cycle, walk, node, at)
+        }
+      }
+    }
   }
 
   none

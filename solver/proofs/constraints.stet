@@ -1,33 +1,53 @@
 part of constraints
 
-// Whether the edges are required, and each begins where one of them ends.
-spec fn is_required_cycle(problem: Problem, edges: [Int]) -> Bool {
-  edges.size > 0 and every edge in edges {
-    problem.required.has(edge)
-      and leads_to_any(problem, edges, problem.edges.get(edge)?.from else -1)
+spec fn leads_to_any(problem: Problem, edges: [Int], node: Int) -> Bool {
+  any edge in edges { problem.target(edge) == node }
+}
+
+// Whether following these required edges backward, and meeting no node twice, comes to `end`.
+spec fn is_walk(problem: Problem, edges: [Int], end: Int) -> Bool {
+  (every edge in edges { problem.required.has(edge) })
+    and (every at in 1..edges.size { problem.source(edges[at - 1]) == problem.target(edges[at]) })
+    and (edges.size == 0 or problem.source(edges[edges.size - 1]) == end)
+    and edges.all_distinct(edge => problem.target(edge))
+}
+
+spec fn is_unseen(problem: Problem, is_seen: [Bool], edges: [Int]) -> Bool {
+  every edge in edges { is_seen.get(problem.target(edge)) == false }
+}
+
+proof fn cycle_is_closed(problem: Problem, cycle: [Int], edge: Int) {
+  require problem.is_required_cycle(cycle), cycle.has(edge)
+  claim leads_to_any(problem, cycle, problem.source(edge))
+
+  if cycle.find(edge) is some(at) {
+    prove problem.source(edge)
+      == problem.target(cycle[if at + 1 < cycle.size { at + 1 } else { 0 }])
   }
 }
 
-spec fn leads_to_any(problem: Problem, edges: [Int], node: Int) -> Bool {
-  any edge in edges { problem.edges.get(edge)?.to == node }
-}
+proof fn walk_stays_on_cycle(
+  problem: Problem,
+  pinned: [Int?],
+  cycle: [Int],
+  walk: [Int],
+  end: Int,
+  at: Int,
+) {
+  require pins(problem, pinned, problem.required), problem.is_required_cycle(cycle)
+  require is_walk(problem, walk, end), 0 <= at < walk.size
+  require leads_to_any(problem, cycle, problem.target(walk[at]))
+  decreases walk.size - at
+  claim leads_to_any(problem, cycle, end)
 
-spec fn is_real(problem: Problem, clash: Clash) -> Bool {
-  match clash {
-    :also_forbidden(edge) => problem.required.has(edge) and problem.forbidden.has(edge)
-    :enters_root(edge) => problem.required.has(edge)
-      and problem.roots is :fixed(root)
-      and problem.edges.get(edge)?.to == root
-    :same_target(a, b) => a != b
-      and problem.required.has(a)
-      and problem.required.has(b)
-      and problem.edges.get(a)?.to == problem.edges.get(b)?.to
-    :cycle(edges) => is_required_cycle(problem, edges)
+  cycle_is_closed(problem, cycle, walk[at])
+  if at + 1 < walk.size {
+    walk_stays_on_cycle(problem, pinned, cycle, walk, end, at + 1)
   }
 }
 
 proof fn clash_rules_out(problem: Problem, clash: Clash, rival: [Int?]) {
-  require problem.is_valid(), is_real(problem, clash)
+  require problem.is_valid(), problem.has_clash(clash)
   claim not problem.permits(rival)
 
   if problem.permits(rival) {
@@ -49,13 +69,14 @@ pub proof fn no_other_root(problem: Problem, edges: [Int?], node: Int, limit: In
 }
 
 proof fn cycle_never_ends(problem: Problem, cycle: [Int], edges: [Int?], node: Int, limit: Int) {
-  require problem.is_valid(), is_required_cycle(problem, cycle), leads_to_any(problem, cycle, node)
+  require problem.is_valid(), problem.is_required_cycle(cycle), leads_to_any(problem, cycle, node)
   require edges.size == problem.node_count,
     every edge in problem.required { edges[problem.edges[edge].to] == edge }
   decreases limit
   claim not problem.ends_at_root(edges, node, limit)
 
   if limit > 0 and edges[node] is some(edge) {
+    cycle_is_closed(problem, cycle, edge)
     cycle_never_ends(problem, cycle, edges, problem.edges[edge].from, limit - 1)
   }
 }
