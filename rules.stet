@@ -117,7 +117,8 @@ pub spec fn Problem.has_mistake(self, mistake: Invalid) -> Bool {
 pub spec fn Problem.is_explained_by(self, reason: NoTree) -> Bool {
   match reason {
     :clash(clash) => @has_clash(clash)
-    :unreachable(_) | :no_common_root(_) => @is_free_of_clashes()
+    :unreachable(nodes) => @is_free_of_clashes() and @are_unreachable(nodes)
+    :no_common_root(_) => @is_free_of_clashes()
   }
 }
 
@@ -147,3 +148,39 @@ pub spec fn Problem.is_required_cycle(self, edges: [Int]) -> Bool {
 
 pub spec fn Problem.source(self, edge: Int) -> Int { @edges.get(edge)?.from else -1 }
 pub spec fn Problem.target(self, edge: Int) -> Int { @edges.get(edge)?.to else -1 }
+
+// Whether a path may use an edge: it isn't forbidden, and no required edge displaces it.
+pub spec fn Problem.may_follow(self, edge: Int) -> Bool {
+  not @forbidden.has(edge)
+    and every other in @required { other == edge or @target(other) != @target(edge) }
+}
+
+pub spec fn Problem.may_be_root(self, node: Int) -> Bool {
+  @root_price(node) is not none and every edge in @required { @target(edge) != node }
+}
+
+// Whether these are nodes, and no path leads to one of them from any other node.
+pub spec fn Problem.is_sealed(self, nodes: [Int]) -> Bool {
+  (every node in nodes { 0 <= node < @node_count }) and every index, edge in @edges {
+    if @may_follow(index) and nodes.has(edge.to) { nodes.has(edge.from) }
+  }
+}
+
+pub spec fn Problem.is_cut_off(self, nodes: [Int]) -> Bool {
+  @is_sealed(nodes) and every node in nodes { not @may_be_root(node) }
+}
+
+// Whether these are all the nodes that no possible root has a path to, in rising order.
+pub spec fn Problem.are_unreachable(self, nodes: [Int]) -> Bool {
+  nodes.size > 0 and is_rising(nodes) and @is_cut_off(nodes) and every others: [Int] {
+    if @is_cut_off(others) { is_subset(others, nodes) }
+  }
+}
+
+pub spec fn is_subset(part: [Int], whole: [Int]) -> Bool {
+  every node in part { whole.has(node) }
+}
+
+pub spec fn is_rising(nodes: [Int]) -> Bool {
+  every at in 1..nodes.size { nodes[at - 1] < nodes[at] }
+}

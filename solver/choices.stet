@@ -3,7 +3,7 @@
 
 part proofs/choices, proofs/restatement
 
-import ../arborescence { NoTree, Problem, root_count }
+import ../arborescence { NoTree, Problem, is_rising, is_subset, root_count }
 import ./constraints { Constraints }
 import ./hierarchy { Hierarchy }
 
@@ -101,11 +101,24 @@ pub fn Choices.edges_of(self, slots: [Int]) -> List<Int?> {
 
 // Returns the nodes that no path from the top leads to, in order.
 pub fn Choices.unreachable_nodes(self) -> List<Int> {
-  claim @is_sealed(result)
+  proved require @is_well_formed()
+  claim @is_sealed(result) and is_rising(result)
+  claim every others: [Int] {
+    if @is_sealed(others) { is_subset(others, result) }
+  }
 
-  is_reached = reached_from(@targets(), @top)
+  claim never panics
+  claim terminates
+
+  targets = @targets()
+  is_reached = reached_from(targets, @top)
+  prove every others: [Int] {
+    if @is_sealed(others) { has_no_way_in(targets, others) and not others.has(@top) }
+  }
+
   var nodes = List<Int>()
   for node in 0..@top {
+    invariant is_rising(nodes)
     invariant every other: Int {
       nodes.has(other) == (0 <= other < node and not is_reached[other])
     }
@@ -118,10 +131,18 @@ pub fn Choices.unreachable_nodes(self) -> List<Int> {
 
 // Returns the nodes that each node's arcs lead to, and last the top's.
 fn Choices.targets(self) -> List<List<Size>> {
+  proved require @is_well_formed()
   claim result.size == @top + 1
+  claim every from, targets in result {
+    every to in targets { @has_arc(from, to) }
+  }
+
   claim every slot in @arcs {
     if slot is some(arc) { arc.from <= @top and result[arc.from].has(arc.to) }
   }
+
+  claim never panics
+  claim terminates
 
   var targets = List.filled(@top + 1, List<Size>())
   for slot in @arcs {
@@ -132,15 +153,32 @@ fn Choices.targets(self) -> List<List<Size>> {
 }
 
 fn reached_from(targets: [List<Size>], start: Size) -> List<Bool> {
+  proved require start < targets.size,
+    every nodes in targets {
+      every node in nodes { node < targets.size }
+    }
+
   claim result.size == targets.size and result[start]
   claim every node, is_reached in result {
     if is_reached { all_marked(result, targets[node]) }
   }
 
+  claim stays_outside(targets, start, result)
+  claim never panics
+  claim terminates
+
   var is_reached = List.filled(targets.size, false), pending: List<Size> = [start]
   is_reached[start] = true
   while pending.pop() is some(node) {
+    invariant is_reached.size == targets.size and all_marked(is_reached, pending)
+    invariant stays_outside(targets, start, is_reached)
+    decreases pending.size + is_reached.count(is_marked => not is_marked)
+
+    spec work_left = pending.size + is_reached.count(is_marked => not is_marked)
     for at, target in targets[node] {
+      invariant is_reached.size == targets.size and all_marked(is_reached, pending)
+      invariant is_reached[node] and stays_outside(targets, start, is_reached)
+      invariant pending.size + is_reached.count(is_marked => not is_marked) == work_left
       invariant all_marked(is_reached, targets[node][..at])
       invariant every other in 0..targets.size {
         if is_reached[other] and other != node {
@@ -160,6 +198,39 @@ fn reached_from(targets: [List<Size>], start: Size) -> List<Bool> {
 
 spec fn all_marked(marks: [Bool], nodes: [Size]) -> Bool {
   every node in nodes { node < marks.size and marks[node] }
+}
+
+spec fn has_no_way_in(targets: [List<Size>], nodes: [Int]) -> Bool {
+  every from, tos in targets {
+    every to in tos { nodes.has(from) or not nodes.has(to) }
+  }
+}
+
+// Whether the marks stay out of every group of nodes that can't be entered from the start.
+spec fn stays_outside(targets: [List<Size>], start: Int, marks: [Bool]) -> Bool {
+  every nodes: [Int] {
+    if has_no_way_in(targets, nodes) and not nodes.has(start) {
+      every node, is_marked in marks { not (is_marked and nodes.has(node)) }
+    }
+  }
+}
+
+spec fn Choices.has_arc(self, from: Int, to: Int) -> Bool {
+  any slot in @arcs { slot is some(arc) and arc.from == from and arc.to == to }
+}
+
+pub spec fn Choices.is_well_formed(self) -> Bool {
+  @top <= @arcs.size and every slot in @arcs {
+    if slot is some(arc) { @may_have(arc) }
+  }
+}
+
+// Whether an arc leads to a node from another or from the top. Only the top's may have a penalty.
+pub spec fn Choices.may_have(self, arc: Arc) -> Bool {
+  arc.from <= @top
+    and arc.to < @top
+    and arc.from != arc.to
+    and -(1 << 63) <= arc.cost < if arc.from == @top { 1 << 121 } else { 1 << 63 }
 }
 
 // Whether every arc that leads to one of the nodes also begins at one.

@@ -125,3 +125,38 @@ proof fn same_cost(problem: Problem, choices: Choices, slots: [Int], edges: [Int
 
   if count > 0 { same_cost(problem, choices, slots, edges, count - 1) }
 }
+
+pub proof fn sealed_is_cut_off(problem: Problem, choices: Choices, nodes: [Int]) {
+  require problem.is_valid(), choices.restate(problem)
+  claim choices.is_sealed(nodes) == problem.is_cut_off(nodes)
+
+  edge_count = problem.edges.size
+  if choices.is_sealed(nodes) {
+    prove every node in nodes { choices.arcs[edge_count + node] is none }
+    prove every index, edge in problem.edges {
+      if problem.may_follow(index) and nodes.has(edge.to) { nodes.has(edge.from) }
+    } by {
+      prove is_edge_arc(problem, index, choices.arcs[index])
+    }
+  }
+
+  if problem.is_cut_off(nodes) {
+    prove every slot, usable in choices.arcs {
+      if usable is some(arc) and nodes.has(arc.to) { nodes.has(arc.from) }
+    } by {
+      if slot >= edge_count { prove is_root_arc(problem, slot - edge_count, usable) }
+    }
+  }
+}
+
+pub proof fn arcs_are_in_range(problem: Problem, choices: Choices) {
+  require problem.is_valid(), choices.restate(problem)
+  claim choices.is_well_formed()
+
+  edge_count = problem.edges.size
+  prove every slot, usable in choices.arcs {
+    if usable is some(arc) { choices.may_have(arc) }
+  } by {
+    if slot >= edge_count { prove is_root_arc(problem, slot - edge_count, usable) }
+  }
+}
