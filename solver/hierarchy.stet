@@ -4,6 +4,8 @@
 // It's cut into heavy paths: each item continues the path of its largest child. So the way from any
 // item to the top changes paths at most log n times.
 
+part proofs/hierarchy
+
 pub type Hierarchy {
   pub readonly top: Size,
   pub readonly parents: List<Size>,  // The top's entry isn't used.
@@ -18,6 +20,11 @@ pub type Hierarchy {
   }
   claim every item, exit in @exits {
     exit < @parents.size and is_under(@parents, @depths, item, exit)
+  }
+  claim @exits[@top] == @top and every item, parent in @parents {
+    item == @top
+      or @exits[item] == parent
+      or (@tips[item] == @tips[parent] and @exits[item] == @exits[parent])
   }
 
 // Each item is one level below its parent, so following parents has to end at the top.
@@ -46,17 +53,45 @@ pub spec fn Hierarchy.holds(self, ancestor: Int, item: Int) -> Bool {
   is_under(@parents, @depths, item, ancestor)
 }
 
+// Whether each item outranks its parent, which shows that there's no loop.
+pub spec fn ranks_fall_to(top: Int, parents: [Size], ranks: [Int]) -> Bool {
+  ranks.size == parents.size and every item, parent in parents {
+    parent < ranks.size
+      and 0 <= ranks[item] <= ranks.size
+      and (item == top or ranks[parent] < ranks[item])
+  }
+}
+
 // Returns none if following parents from some item never comes to the top.
 pub fn Hierarchy.of(take parents: List<Size>, top: Size) -> Hierarchy? {
   require top < parents.size, every parent in parents { parent < parents.size }
   claim if result is some(built) { built.top == top and built.parents == old parents }
+  claim every ranks: [Int] {
+    if ranks_fall_to(top, old parents, ranks) { result is not none }
+  }
+
+  claim never panics
+  claim terminates
 
   order = children_first(parents, top)
   depths = try depths_of(parents, top, order)
   tips = tips_of(parents, depths, top, order)
   var exits = copy parents
   exits[top] = top
-  for item in reverse order {
+  for at, item in reverse order {
+    invariant exits.size == parents.size and exits[top] == top
+    invariant every other, exit in exits {
+      exit < parents.size and is_under(parents, depths, other, exit)
+    }
+
+    invariant every other, parent in parents {
+      other == top
+        or exits[other] == parent
+        or (tips[other] == tips[parent]
+          and exits[other] == exits[parent]
+          and not order[..at].has(parent))
+    }
+
     if tips[item] == tips[parents[item]] { exits[item] = exits[parents[item]] }
   }
 
@@ -73,13 +108,43 @@ pub fn Hierarchy.leaf_under(self, item: Size) -> Size {
 
 // Returns the lowest item that's at or above both.
 pub fn Hierarchy.meet(self, first: Size, second: Size) -> Size {
+  proved require first < @parents.size, second < @parents.size
   claim @holds(result, first) and @holds(result, second) and result < @parents.size
+  claim every other: Int {
+    if @holds(other, first) and @holds(other, second) { @holds(other, result) }
+  }
+
+  claim never panics
+  claim terminates
 
   var a = first, b = second
   while @tips[a] != @tips[b] {
-    invariant @holds(a, first) and @holds(b, second)
+    invariant a < @parents.size and b < @parents.size and @holds(a, first) and @holds(b, second)
+    invariant every other: Int {
+      if @holds(other, first) and @holds(other, second) { @holds(other, a) and @holds(other, b) }
+    }
+
+    decreases @depths[a] + @depths[b]
 
     proof under_in_turn(@parents, @depths, first, a, @exits[a])
+    proof under_in_turn(@parents, @depths, second, b, @exits[b])
+    proof exit_is_higher(self, a)
+    proof exit_is_higher(self, b)
+    prove every other: Int {
+      if @holds(other, a) and @holds(other, b) {
+        if a != @top and @depths[@exits[a]] >= @depths[@exits[b]] {
+          @holds(other, @exits[a])
+        } else {
+          @holds(other, @exits[b])
+        }
+      }
+    } by {
+      on_path_or_past_exit(self, a, other)
+      on_path_or_past_exit(self, b, other)
+      ancestors_are_higher(@parents, @depths, @exits[a], other)
+      ancestors_are_higher(@parents, @depths, @exits[b], other)
+    }
+
     if a != @top and @depths[@exits[a]] >= @depths[@exits[b]] {
       a = @exits[a]
     } else {
@@ -90,26 +155,60 @@ pub fn Hierarchy.meet(self, first: Size, second: Size) -> Size {
   // Both are now above the same tip, so one of them is above the other.
   proof ancestors_line_up(@parents, @depths, @tips[a], a, b)
   proof ancestors_line_up(@parents, @depths, @tips[a], b, a)
+  proof under_in_turn(@parents, @depths, first, a, b)
+  proof under_in_turn(@parents, @depths, second, b, a)
   if @depths[a] <= @depths[b] { a } else { b }
 }
 
 // Returns the items, each before its parent. It leaves out the top, and any items on a loop.
 fn children_first(parents: [Size], top: Size) -> List<Size> {
-  claim not result.has(top)
+  proved require top < parents.size, every parent in parents { parent < parents.size }
+  claim is_children_first(parents, top, result)
+  claim every ranks: [Int] {
+    if ranks_fall_to(top, parents, ranks) { has_all_but_top(parents, top, result) }
+  }
+
+  claim never panics
+  claim terminates
 
   var children_left = List.filled(parents.size, 0)
   for item, parent in parents {
+    invariant children_left.size == parents.size and every other, count in children_left {
+      count == range_list(0, item).count(child => is_child_left(parents, top, [], child, other))
+    }
+
     if item != top { children_left[parent] += 1 }
   }
 
   var order = List<Size>()
   for start in 0..parents.size {
+    invariant is_children_first(parents, top, order)
+    invariant counts_children(parents, top, order, children_left)
+    invariant every other in 0..start { other == top or children_left[other] != 0 }
+
     var item: Size = start
     while item != top and children_left[item] == 0 {
+      invariant item < parents.size and is_children_first(parents, top, order)
+      invariant counts_children(parents, top, order, children_left)
+      invariant every other in 0..=start {
+        other == top or other == item or children_left[other] != 0
+      }
+
+      decreases parents.size - order.size
+
+      proof item_can_go(parents, top, order, children_left, item)
       order.push(item)
       children_left[item] = -1
       item = parents[item]
       children_left[item] -= 1
+    }
+  }
+
+  prove every ranks: [Int] {
+    if ranks_fall_to(top, parents, ranks) { has_all_but_top(parents, top, order) }
+  } by {
+    prove every item in 0..parents.size { item == top or order.has(item) } by {
+      none_is_left(parents, top, order, children_left, ranks, item)
     }
   }
 
@@ -119,10 +218,21 @@ fn children_first(parents: [Size], top: Size) -> List<Size> {
 // Returns none if there's a loop, where no item can be deeper than its parent all the way round.
 fn depths_of(parents: [Size], top: Size, order: [Size]) -> List<Size>? {
   require top < parents.size, every parent in parents { parent < parents.size }
+  proved require is_children_first(parents, top, order)
   claim if result is some(depths) { is_layered(parents, depths, top) }
+  claim if has_all_but_top(parents, top, order) { result is not none }
 
   var depths: List<Size> = List.filled(parents.size, 0)
-  for item in reverse order { depths[item] = depths[parents[item]] + 1 }
+  for at, item in reverse order {
+    invariant depths.size == parents.size and depths[top] == 0
+    invariant every depth in depths { depth <= order.size - at }
+    invariant every done in at..order.size {
+      depths[order[done]] == depths[parents[order[done]]] + 1
+    }
+
+    depths[item] = depths[parents[item]] + 1
+  }
+
   for item, parent in parents {
     expected = if item == top { 0 } else { depths[parent] + 1 }
     if depths[item] != expected or expected >= parents.size { return none }
@@ -132,48 +242,25 @@ fn depths_of(parents: [Size], top: Size, order: [Size]) -> List<Size>? {
 }
 
 fn tips_of(parents: [Size], depths: [Size], top: Size, order: [Size]) -> List<Size> {
-  proved require is_layered(parents, depths, top), not order.has(top)
+  proved require is_layered(parents, depths, top), is_children_first(parents, top, order)
   claim result.size == parents.size
   claim every item, tip in result { tip < parents.size and is_under(parents, depths, tip, item) }
+  claim never panics
 
   var tips: List<Size> = List.filled_by(parents.size, item => item)
   var sizes = List.filled(parents.size, 1), largest_child = List.filled(parents.size, 0)
   for item in order {
+    invariant sizes.sum() == parents.size and every size in sizes { size >= 0 }
+
     parent = parents[item]
     proof under_in_turn(parents, depths, tips[item], item, parent)
-    sizes[parent] += sizes[item]
-    if sizes[item] > largest_child[parent] {
-      largest_child[parent] = sizes[item]
+    size = replace(edit sizes[item], 0)
+    sizes[parent] += size
+    if size > largest_child[parent] {
+      largest_child[parent] = size
       tips[parent] = tips[item]
     }
   }
 
   tips
-}
-
-pub proof fn under_in_turn(parents: [Size], depths: [Size], low: Int, middle: Int, high: Int) {
-  claim if is_under(parents, depths, low, middle) and is_under(parents, depths, middle, high) {
-    is_under(parents, depths, low, high)
-  }
-}
-
-pub proof fn ancestors_are_higher(parents: [Size], depths: [Size], item: Int, ancestor: Int) {
-  claim if is_under(parents, depths, item, ancestor) and item != ancestor {
-    (depths.get(ancestor) else 0) < (depths.get(item) else 0)
-  }
-}
-
-// Of two ancestors of an item, the deeper one is under the other.
-proof fn ancestors_line_up(parents: [Size], depths: [Size], item: Int, low: Int, high: Int) {
-  decreases depths.get(item) else 0
-  claim if is_under(parents, depths, item, low)
-      and is_under(parents, depths, item, high)
-      and (depths.get(high) else 0) <= (depths.get(low) else 0) {
-    is_under(parents, depths, low, high)
-  }
-
-  ancestors_are_higher(parents, depths, item, low)
-  if parents.get(item) is some(parent) and (depths.get(parent) else 0) < (depths.get(item) else 0) {
-    ancestors_line_up(parents, depths, parent, low, high)
-  }
 }

@@ -18,11 +18,13 @@ pub type Solution {
   shape: Hierarchy,
   tolls: Tolls,
 }
+  claim @choices.is_well_formed()
   claim @choices.is_tree(@slots) and is_shape(@shape, @choices.sources(@slots))
   claim covers(@choices, @tolls) and @choices.cost(@slots) == @tolls.sum()
 
 // Runs Edmonds' algorithm and checks its answer. Every node has to be reachable from the top.
 pub fn Solution.of(take choices: Choices) -> Solution {
+  proved require choices.is_well_formed()
   claim identical(result.choices, old choices)
 
   contraction = Contraction.of(choices)
@@ -30,6 +32,7 @@ pub fn Solution.of(take choices: Choices) -> Solution {
 }
 
 fn Solution.checked(take choices: Choices, take contraction: Contraction) -> Solution? {
+  proved require choices.is_well_formed()
   claim if result is some(solution) { identical(solution.choices, old choices) }
 
   slots = contraction.reopen()
@@ -79,6 +82,7 @@ data Detour { slot: Size, fork: Size, extra_cost: i128 }
 // tolls between the fork and its node.
 fn Solution.cheapest_detour(self) -> Detour? {
   claim is_least(self, result, @choices.arcs.size)
+  claim if result is some(detour) { detour.fork <= @choices.top }
 
   var cheapest: Detour? = none
   for slot, usable in @choices.arcs {

@@ -51,7 +51,11 @@ pub fn Tolls.total(self) -> i128 {
 }
 
 // Returns the smallest group that holds both nodes.
-pub fn Tolls.group_of(self, a: Size, b: Size) -> Size { @groups.meet(a, b) }
+pub fn Tolls.group_of(self, a: Size, b: Size) -> Size {
+  proved require a <= @node_count(), b <= @node_count()
+
+  @groups.meet(a, b)
+}
 
 // Adds up the tolls of the groups that hold `to` and not `from`.
 pub fn Tolls.between(self, from: Size, to: Size) -> i128 {
