@@ -5,6 +5,7 @@
 // close a loop, the loop becomes a new group, which picks in its turn.
 
 import ./choices { Choices }
+import ./offers { Offer, Offers }
 
 // Each list has an item for each group. The nodes come first, then the top, and then the loops,
 // each after its members.
@@ -113,9 +114,7 @@ fn Search.new(choices: Choices) -> Search {
     offers: [],
   }
 
-  for offers in take incoming {
-    search.add_group(Offers { heap: Heap.of(offers, is_cheaper) })
-  }
+  for offers in take incoming { search.add_group(Offers.of(offers)) }
 
   search.progress[top] = :attached
   search
@@ -143,7 +142,7 @@ fn Search.attach(edit self, choices: Choices, node: Int) {
 
   for member in path {
     @progress[member] = :attached
-    @offers[member] = Offers {}
+    @offers[member] = Offers.empty()
   }
 }
 
@@ -155,7 +154,7 @@ fn Search.pick_arc(edit self, choices: Choices, group: Int) -> Int {
     offer = @offers[group].pop() else panic("every node is reachable from the top")
     source = outermost(edit @shortcuts, offer.from)
     if source != group {
-      @offers[group].discount += offer.cost
+      @offers[group].take_off(offer.cost)
       @picks[group] = Pick { slot: offer.slot, to: choices.arc(offer.slot).to }
       @tolls[group] = offer.cost
       return source
@@ -163,11 +162,8 @@ fn Search.pick_arc(edit self, choices: Choices, group: Int) -> Int {
 
     // In a dense graph most arcs end up inside a loop, and it's far quicker to drop them together.
     discarded += 1
-    if discarded * arcs_swept_per_pop > @offers[group].heap.size {
-      @offers[group].heap.retain(
-        other => outermost(edit @shortcuts, other.from) != group,
-        is_cheaper,
-      )
+    if discarded * arcs_swept_per_pop > @offers[group].size() {
+      @offers[group].retain(other => outermost(edit @shortcuts, other.from) != group)
     }
   }
 }
@@ -175,11 +171,11 @@ fn Search.pick_arc(edit self, choices: Choices, group: Int) -> Int {
 // Takes the groups from `first` onward off the path, and returns the loop that they make.
 fn Search.contract(edit self, edit path: List<Int>, first: Int) -> Int {
   owner = @owners.size
-  var offers = Offers {}
+  var offers = Offers.empty()
   while path.pop() is some(member) {
     @owners[member] = owner
     @shortcuts[member] = owner
-    offers.merge(replace(edit @offers[member], Offers {}))
+    offers.merge(replace(edit @offers[member], Offers.empty()))
     if member == first { break }
   }
 
@@ -196,27 +192,4 @@ fn outermost(edit shortcuts: [Int], node: Int) -> Int {
   }
 
   group
-}
-
-type Offer { slot: Size, from: Size, cost: i128 }
-
-// The arcs that lead to a group's nodes. Each one costs `discount` less than the heap says, so that
-// they can all be made cheaper at once.
-type Offers { heap: Heap<Offer> = Heap(), discount: i128 = 0 }
-
-fn is_cheaper(a: Offer, b: Offer) -> Bool {
-  a.cost < b.cost or (a.cost == b.cost and a.slot < b.slot)
-}
-
-fn Offers.pop(edit self) -> Offer? {
-  offer = try @heap.pop(is_cheaper)
-  Offer { ..offer, cost: offer.cost - @discount }
-}
-
-// Moves the smaller heap into the larger, so that an arc moves about log m times at most.
-fn Offers.merge(edit self, take other: Offers) {
-  if other.heap.size > @heap.size { swap(edit self, edit other) }
-  for offer in other.heap.unordered() {
-    @heap.push(Offer { ..offer, cost: offer.cost - other.discount + @discount }, is_cheaper)
-  }
 }

@@ -1,0 +1,110 @@
+// A heap of the arcs that lead to a group's nodes, which can all be made cheaper at once.
+
+pub data Offer { slot: Size, from: Size, cost: i128 }
+
+// Each arc costs `discount` less than the heap says.
+pub type Offers { heap: Heap<Offer>, pub readonly discount: i128 }
+  claim is_heap(@heap.items(), is_cheaper)
+
+fn is_cheaper(a: Offer, b: Offer) -> Bool {
+  a.cost < b.cost or (a.cost == b.cost and a.slot < b.slot)
+}
+
+pub fn Offers.of(take offers: List<Offer>) -> Offers {
+  claim result.discount == 0
+  claim every offer in result.items() { (old offers).has(offer) }
+  claim every offer in old offers { result.items().has(offer) }
+
+  Offers { heap: Heap.of(offers, is_cheaper), discount: 0 }
+}
+
+pub fn Offers.empty() -> Offers {
+  claim result.discount == 0 and result.items().size == 0
+
+  Offers { heap: Heap(), discount: 0 }
+}
+
+pub fn Offers.size(self) -> Size {
+  claim result == @items().size
+
+  @heap.size
+}
+
+// Removes the cheapest offer, and returns it at its discounted cost.
+pub fn Offers.pop(edit self) -> Offer? {
+  claim (result is none) == ((old self).items().size == 0)
+  claim @discount == old @discount and @items().size == max((old self).items().size - 1, 0)
+  claim every offer in @items() { (old self).items().has(offer) }
+  claim if result is some(least) {
+    (old self).has(least.slot, least.from, least.cost) and every offer in (old self).items() {
+      least.cost <= offer.cost - @discount
+        and (@items().has(offer) or (offer.slot == least.slot and offer.from == least.from))
+    }
+  }
+
+  claim terminates
+
+  offer = try @heap.pop(is_cheaper)
+  Offer { ..offer, cost: offer.cost - @discount }
+}
+
+pub fn Offers.take_off(edit self, amount: i128) {
+  claim @items() == (old self).items() and @discount == old @discount + amount
+
+  @discount += amount
+}
+
+pub inline fn Offers.retain(edit self, is_kept: fn(Offer) -> Bool) {
+  @heap.retain(is_kept, is_cheaper)
+}
+
+// Moves the smaller heap into the larger, so that an arc moves about log m times at most.
+pub fn Offers.merge(edit self, take other: Offers) {
+  claim every offer in @items() {
+    (old self).has(offer.slot, offer.from, offer.cost - @discount)
+      or (old other).has(offer.slot, offer.from, offer.cost - @discount)
+  }
+
+  claim @has_slots_of(old self) and @has_slots_of(old other)
+  claim @items().size == (old self).items().size + (old other).items().size
+  claim @discount
+    == if (old other).items().size > (old self).items().size {
+      old other.discount
+    } else {
+      old @discount
+    }
+
+  claim terminates
+
+  if other.heap.size > @heap.size { swap(edit self, edit other) }
+  spec larger = self
+  for at, offer in other.heap.unordered() {
+    invariant @discount == larger.discount and @items().size == larger.items().size + at
+    invariant every item in @items() {
+      larger.has(item.slot, item.from, item.cost - @discount)
+        or other.has(item.slot, item.from, item.cost - @discount)
+    }
+
+    invariant @has_slots_of(larger) and every done in 0..at { @has_slot(other.items()[done].slot) }
+
+    @heap.push(Offer { ..offer, cost: offer.cost - other.discount + @discount }, is_cheaper)
+  }
+}
+
+// The offers as they're stored, before the discount.
+pub spec fn Offers.items(self) -> [Offer] { @heap.items() }
+
+// Whether there's such an offer, after the discount.
+pub spec fn Offers.has(self, slot: Int, from: Int, cost: Int) -> Bool {
+  any offer in @items() {
+    offer.slot == slot and offer.from == from and offer.cost - @discount == cost
+  }
+}
+
+pub spec fn Offers.has_slot(self, slot: Int) -> Bool {
+  any offer in @items() { offer.slot == slot }
+}
+
+pub spec fn Offers.has_slots_of(self, other: Offers) -> Bool {
+  every offer in other.items() { @has_slot(offer.slot) }
+}
