@@ -4,6 +4,8 @@
 // enters it, and pays for it by taking that cost off all the arcs that enter it. When the picks
 // close a loop, the loop becomes a new group, which picks in its turn.
 
+part soundness, proofs/nesting
+
 import ./choices { Choices }
 import ./offers { Offer, Offers }
 
@@ -13,7 +15,10 @@ pub data Contraction {
   top: Size,
   owners: List<Size>,  // The loop that a group is a member of, or else the top.
   picks: List<Pick?>,  // Only the top has none.
-  tolls: List<i128>,   // What was left of that arc's cost.
+  tolls: List<i128>,  // What was left of that arc's cost.
+  rings: ProofOnly<List<List<Int>>> = proof_only([]),  // A loop's members, in order.
+  // The outermost groups, in the order that they came to hang from the top.
+  attached: ProofOnly<List<Int>> = proof_only([]),
 }
 
 // The arc that a group picked, and the node that it leads to.
