@@ -240,6 +240,10 @@ pub spec fn Choices.is_sealed(self, nodes: [Int]) -> Bool {
   }
 }
 
+pub spec fn Choices.reach_every_node(self) -> Bool {
+  every nodes: [Int] { nodes.size == 0 or not @is_sealed(nodes) }
+}
+
 // Whether the arcs are exactly the edges and roots that the problem's constraints leave usable.
 pub spec fn Choices.restate(self, problem: Problem) -> Bool {
   edge_count = problem.edges.size

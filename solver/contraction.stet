@@ -4,7 +4,7 @@
 // enters it, and pays for it by taking that cost off all the arcs that enter it. When the picks
 // close a loop, the loop becomes a new group, which picks in its turn.
 
-part soundness, proofs/nesting
+part search, soundness, proofs/nesting, proofs/growth, proofs/offered, proofs/search
 
 import ./choices { Choices }
 import ./offers { Offer, Offers }
@@ -26,18 +26,22 @@ pub data Pick { slot: Size, to: Size }
 
 // Every node has to be reachable from the top.
 pub fn Contraction.of(choices: Choices) -> Contraction {
-  top = choices.top
+  proved require choices.is_well_formed(), choices.reach_every_node()
+  claim result.is_complete(choices)
+  claim never panics
+  claim terminates
+
   var search = Search.new(choices)
-  for node in 0..top {
+  for node in 0..choices.top {
+    invariant search.is_at(choices, [], choices.top)
+    invariant every group, progress in search.progress {
+      progress is not :waiting or node <= group < choices.top
+    }
+
     if search.progress[node] is :waiting { search.attach(choices, node) }
   }
 
-  Contraction {
-    top,
-    owners: take search.owners,
-    picks: take search.picks,
-    tolls: take search.tolls,
-  }
+  take search.found
 }
 
 // Reopens the loops from the outside in, and returns the slot of each node's arc. The arc that
@@ -84,117 +88,52 @@ pub fn Contraction.root_groups(self, choices: Choices) -> List<List<Int>> {
   members.values()
 }
 
-// About how many arcs a pass over a large heap can test in the time that it takes to pop one.
-const arcs_swept_per_pop = 64
+fn Contraction.add_group(edit self, ring: ProofOnly<List<Int>>) {
+  claim identical(self, Contraction {
+    ..old self,
+    owners: @owners,
+    picks: @picks,
+    tolls: @tolls,
+    rings: @rings,
+  })
 
-type Progress = waiting | on_path | attached
+  claim @owners == old @owners + [@top] and @rings == old @rings + [ring]
+  claim @picks == old @picks + [none] and @tolls == old @tolls + [0]
 
-// The lists are indexed by group, as a Contraction's are.
-type Search {
-  top: Size,
-  owners: List<Size>,
-  picks: List<Pick?>,
-  tolls: List<i128>,
-  shortcuts: List<Int>,  // A loop that holds the group, or the group itself if there's none.
-  progress: List<Progress>,
-  offers: List<Offers>,
-}
-
-fn Search.new(choices: Choices) -> Search {
-  top = choices.top
-  var incoming = List.filled(top + 1, List<Offer>())
-  for slot, usable in choices.arcs {
-    if usable is some(arc) {
-      incoming[arc.to].push(Offer { slot, from: arc.from, cost: arc.cost })
-    }
-  }
-
-  var search = Search {
-    top,
-    owners: [],
-    picks: [],
-    tolls: [],
-    shortcuts: [],
-    progress: [],
-    offers: [],
-  }
-
-  for offers in take incoming { search.add_group(Offers.of(offers)) }
-
-  search.progress[top] = :attached
-  search
-}
-
-fn Search.add_group(edit self, take offers: Offers) {
-  @shortcuts.push(@owners.size)
   @owners.push(@top)
   @picks.push(none)
   @tolls.push(0)
-  @progress.push(:waiting)
-  @offers.push(offers)
+  @rings = proof_only(@rings + [ring])
 }
 
-// Follows picks backward from a node, contracting each loop that they close, until they come to a
-// group that already hangs from the top.
-fn Search.attach(edit self, choices: Choices, node: Int) {
-  var path = List<Int>(), group = node
-  while @progress[group] is not :attached {
-    if @progress[group] is :on_path { group = @contract(edit path, group) }
-    @progress[group] = :on_path
-    path.push(group)
-    group = @pick_arc(choices, group)
-  }
+// Makes a loop of some groups that have each picked an arc from the next.
+fn Contraction.close_loop(edit self, choices: Choices, ring: [Int]) {
+  proved require @is_sound(choices), ring.size > 0, @is_chain(choices, ring, ring[0])
+  proved require every member in ring { not @attached.has(member) }
+  claim @is_sound(choices) and (old self).grows_into(self) and (old self).closes_into(self, ring)
+  claim never panics
 
-  for member in path {
-    @progress[member] = :attached
-    @offers[member] = Offers.empty()
-  }
+  for member in ring { @owners[member] = @owners.size }
+  @add_group(proof_only(ring))
+  proof closing_is_sound(old self, self, choices, ring)
 }
 
-// Picks the cheapest arc that enters a group from outside, and returns the group that it comes
-// from.
-fn Search.pick_arc(edit self, choices: Choices, group: Int) -> Int {
-  var discarded = 0
-  loop {
-    offer = @offers[group].pop() else panic("every node is reachable from the top")
-    source = outermost(edit @shortcuts, offer.from)
-    if source != group {
-      @offers[group].take_off(offer.cost)
-      @picks[group] = Pick { slot: offer.slot, to: choices.arc(offer.slot).to }
-      @tolls[group] = offer.cost
-      return source
-    }
-
-    // In a dense graph most arcs end up inside a loop, and it's far quicker to drop them together.
-    discarded += 1
-    if discarded * arcs_swept_per_pop > @offers[group].size() {
-      @offers[group].retain(other => outermost(edit @shortcuts, other.from) != group)
-    }
-  }
-}
-
-// Takes the groups from `first` onward off the path, and returns the loop that they make.
-fn Search.contract(edit self, edit path: List<Int>, first: Int) -> Int {
-  owner = @owners.size
-  var offers = Offers.empty()
-  while path.pop() is some(member) {
-    @owners[member] = owner
-    @shortcuts[member] = owner
-    offers.merge(replace(edit @offers[member], Offers.empty()))
-    if member == first { break }
+// Has a group pick an arc, and pay what's left of its cost.
+fn Contraction.pick(edit self, choices: Choices, group: Int, slot: Size, toll: i128) {
+  proved require @is_sound(choices), @picks.get(group) == some(none)
+  proved require @is_entered_by(choices, group, slot), toll == @cost_left(choices, group, slot)
+  proved require every other in 0..choices.arcs.size {
+    if @is_entered_by(choices, group, other) { toll <= @cost_left(choices, group, other) }
   }
 
-  @add_group(offers)
-  owner
-}
+  claim @is_sound(choices) and (old self).grows_into(self)
+  claim @owners == old @owners and @attached == old @attached
+  claim @slot(group) == slot and @tolls == (old @tolls).with_item_at(group, toll)
+  claim @picks == (old @picks).with_item_at(group, @picks[group])
+  claim never panics
 
-// Returns the largest group that holds a node, and shortens the way there for next time.
-fn outermost(edit shortcuts: [Int], node: Int) -> Int {
-  var group = node
-  while shortcuts[group] != group {
-    shortcuts[group] = shortcuts[shortcuts[group]]
-    group = shortcuts[group]
-  }
-
-  group
+  @picks[group] = Pick { slot, to: choices.arc(slot).to }
+  @tolls[group] = toll
+  proof past_is_kept(old self, self, choices)
+  prove (old self).keeps(self, group) and @has_best_pick(choices, group)
 }

@@ -32,6 +32,7 @@ pub fn Offers.size(self) -> Size {
 
 // Removes the cheapest offer, and returns it at its discounted cost.
 pub fn Offers.pop(edit self) -> Offer? {
+  proved require @is_bounded()
   claim (result is none) == ((old self).items().size == 0)
   claim @discount == old @discount and @items().size == max((old self).items().size - 1, 0)
   claim every offer in @items() { (old self).items().has(offer) }
@@ -42,6 +43,7 @@ pub fn Offers.pop(edit self) -> Offer? {
     }
   }
 
+  claim never panics
   claim terminates
 
   offer = try @heap.pop(is_cheaper)
@@ -60,6 +62,7 @@ pub inline fn Offers.retain(edit self, is_kept: fn(Offer) -> Bool) {
 
 // Moves the smaller heap into the larger, so that an arc moves about log m times at most.
 pub fn Offers.merge(edit self, take other: Offers) {
+  proved require @is_bounded(), other.is_bounded()
   claim every offer in @items() {
     (old self).has(offer.slot, offer.from, offer.cost - @discount)
       or (old other).has(offer.slot, offer.from, offer.cost - @discount)
@@ -74,6 +77,8 @@ pub fn Offers.merge(edit self, take other: Offers) {
       old @discount
     }
 
+  claim @is_bounded()
+  claim never panics
   claim terminates
 
   if other.heap.size > @heap.size { swap(edit self, edit other) }
@@ -107,4 +112,10 @@ pub spec fn Offers.has_slot(self, slot: Int) -> Bool {
 
 pub spec fn Offers.has_slots_of(self, other: Offers) -> Bool {
   every offer in other.items() { @has_slot(offer.slot) }
+}
+
+// Whether the costs are far enough from the ends of an i128 that moving them can't overflow.
+pub spec fn Offers.is_bounded(self) -> Bool {
+  -(1 << 122) <= @discount <= 1 << 122
+    and every offer in @items() { -(1 << 123) <= offer.cost - @discount <= 1 << 123 }
 }

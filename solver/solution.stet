@@ -24,7 +24,7 @@ pub type Solution {
 
 // Runs Edmonds' algorithm and checks its answer. Every node has to be reachable from the top.
 pub fn Solution.of(take choices: Choices) -> Solution {
-  proved require choices.is_well_formed()
+  proved require choices.is_well_formed(), choices.reach_every_node()
   claim identical(result.choices, old choices)
 
   contraction = Contraction.of(choices)
