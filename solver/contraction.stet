@@ -4,7 +4,13 @@
 // enters it, and pays for it by taking that cost off all the arcs that enter it. When the picks
 // close a loop, the loop becomes a new group, which picks in its turn.
 
-part search, soundness, proofs/nesting, proofs/growth, proofs/offered, proofs/search
+part search
+part soundness
+part proofs/nesting
+part proofs/growth
+part proofs/offered
+part proofs/search
+part proofs/reopening
 
 import ./choices { Choices }
 import ./offers { Offer, Offers }
@@ -47,28 +53,85 @@ pub fn Contraction.of(choices: Choices) -> Contraction {
 // Reopens the loops from the outside in, and returns the slot of each node's arc. The arc that
 // enters a loop replaces the pick of the member that it leads to, and the others keep theirs.
 pub fn Contraction.reopen(self) -> List<Int> {
-  var slots = List.filled(@top, 0), is_entered = List.filled(@picks.size, false)
-  for group, picked in reverse @picks {
+  proved require @can_reopen(@picks)
+  claim @reopens_as(@picks, result)
+
+  @reopen_with(@picks)
+}
+
+// Like `reopen`, but the member of `owner` that holds the node `to` picks the arc in `slot`.
+pub fn Contraction.reopen_through(self, slot: Size, to: Size, owner: Size) -> List<Int> {
+  spec changed = @picks.with_item_at(@member_of(owner, to), Pick { slot, to })
+  proved require @can_reopen(@picks),
+    to < @top,
+    owner == @top or (@holds(owner, to) and owner != to)
+  claim @can_reopen(changed) and @reopens_as(changed, result)
+  claim never panics
+  claim terminates
+
+  proof member_holds(self, owner, to)
+  var member = to
+  while @owners[member] != owner {
+    invariant member < @owners.size
+      and member != @top
+      and @member_of(owner, member) == @member_of(owner, to)
+    invariant owner == @top or (@holds(owner, member) and owner != member)
+    decreases @owners.size - member
+
+    member = @owners[member]
+  }
+
+  var picks = copy @picks
+  picks[member] = Pick { slot, to }
+  @reopen_with(picks)
+}
+
+fn Contraction.reopen_with(self, picks: [Pick?]) -> List<Int> {
+  proved require @can_reopen(picks)
+  claim @reopens_as(picks, result)
+  claim never panics
+  claim terminates
+
+  prove every group in 0..picks.size { group <= @payer(picks, group) < picks.size } by {
+    if group != @top { payer_holds(self, picks, group) }
+  }
+
+  prove every group in 0..picks.size { (@payer(picks, group) == @top) == (group == @top) } by {
+    if group != @top { payer_holds(self, picks, group) }
+  }
+
+  var slots = List.filled(@top, 0), is_entered = List.filled(picks.size, false)
+  for group, picked in reverse picks {
+    invariant slots.size == @top and is_entered.size == picks.size
+    invariant every other, entered in is_entered {
+      entered == (@payer(picks, other) != other and @payer(picks, other) >= group)
+    }
+
+    invariant every node, slot in slots {
+      @payer(picks, node) < group or slot == slot_in(picks, @payer(picks, node))
+    }
+
+    proof if group != @top { payer_pays_for(self, picks, group) }
     if is_entered[group] { continue }
     pick = picked else continue
     slots[pick.to] = pick.slot
+    spec was_entered = is_entered
     var inner: Int = pick.to
     while inner != group {
+      invariant 0 <= inner <= group and @holds(inner, pick.to) and is_entered.size == picks.size
+      invariant every other, was in was_entered {
+        is_entered[other] == (was or (other < inner and @holds(other, pick.to)))
+      }
+
+      decreases group - inner
+
+      proof owner_is_next(self, pick.to, inner, group)
       is_entered[inner] = true
       inner = @owners[inner]
     }
   }
 
   slots
-}
-
-// Like `reopen`, but the member of `owner` that holds the node `to` picks the arc in `slot`.
-pub fn Contraction.reopen_through(self, slot: Size, to: Size, owner: Size) -> List<Int> {
-  var member = to
-  while @owners[member] != owner { member = @owners[member] }
-  var changed = copy self
-  changed.picks[member] = Pick { slot, to }
-  changed.reopen()
 }
 
 // Returns the nodes of each outermost group that hangs straight from the top, in order.

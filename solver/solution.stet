@@ -6,9 +6,9 @@
 part proofs/solution
 
 import ./choices { Choices, is_shape, reaches_top }
-import ./contraction { Contraction }
+import ./contraction { Contraction, complete_can_reopen }
 import ./hierarchy { Hierarchy }
-import ./tolls { Tolls, every_tree_pays, is_ranked }
+import ./tolls { Tolls, ends_are_apart, every_tree_pays, is_ranked }
 
 // A tree, with the evidence that none is cheaper.
 pub type Solution {
@@ -18,7 +18,8 @@ pub type Solution {
   shape: Hierarchy,
   tolls: Tolls,
 }
-  claim @choices.is_well_formed()
+  claim @contraction.is_complete(@choices) and @contraction.reopens_as(@contraction.picks, @slots)
+  claim @tolls.are_of(@contraction)
   claim @choices.is_tree(@slots) and is_shape(@shape, @choices.sources(@slots))
   claim covers(@choices, @tolls) and @choices.cost(@slots) == @tolls.sum()
 
@@ -32,9 +33,10 @@ pub fn Solution.of(take choices: Choices) -> Solution {
 }
 
 fn Solution.checked(take choices: Choices, take contraction: Contraction) -> Solution? {
-  proved require choices.is_well_formed()
+  proved require contraction.is_complete(choices)
   claim if result is some(solution) { identical(solution.choices, old choices) }
 
+  proof complete_can_reopen(contraction, choices)
   slots = contraction.reopen()
   shape = try choices.shape_of(slots)
   tolls = try Tolls.of(contraction)
@@ -66,6 +68,8 @@ pub fn Solution.runner_up(self) -> List<Int>? {
 
   detour = try least
   arc = @choices.arc(detour.slot)
+  proof complete_can_reopen(@contraction, @choices)
+  proof ends_are_apart(@tolls, @contraction, detour.fork, arc.to)
   slots = @contraction.reopen_through(detour.slot, arc.to, @tolls.group_of(detour.fork, arc.to))
   is_other_tree = slots != @slots and @choices.shape_of(slots) is not none
   if not is_other_tree or @choices.total(slots) != @tolls.total() + detour.extra_cost {
@@ -82,10 +86,13 @@ data Detour { slot: Size, fork: Size, extra_cost: i128 }
 // tolls between the fork and its node.
 fn Solution.cheapest_detour(self) -> Detour? {
   claim is_least(self, result, @choices.arcs.size)
-  claim if result is some(detour) { detour.fork <= @choices.top }
+  claim if result is some(detour) { is_detour(self, detour) }
 
   var cheapest: Detour? = none
   for slot, usable in @choices.arcs {
+    invariant is_least(self, cheapest, slot)
+    invariant if cheapest is some(detour) { is_detour(self, detour) }
+
     arc = usable else continue
     fork = @shape.meet(arc.from, arc.to)
     if slot == @slots[arc.to] or fork == arc.to { continue }

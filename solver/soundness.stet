@@ -102,11 +102,8 @@ pub spec fn Contraction.cost_left(self, choices: Choices, group: Int, slot: Int)
 pub spec fn Contraction.toll(self, group: Int) -> Int { @tolls.get(group) else 0 }
 
 // The slot of a group's pick, the node that it leads to, and the one that it comes from.
-pub spec fn Contraction.slot(self, group: Int) -> Int {
-  (@picks.get(group) else none)?.slot else -1
-}
-
-pub spec fn Contraction.entry(self, group: Int) -> Int { (@picks.get(group) else none)?.to else -1 }
+pub spec fn Contraction.slot(self, group: Int) -> Int { slot_in(@picks, group) }
+pub spec fn Contraction.entry(self, group: Int) -> Int { entry_in(@picks, group) }
 
 pub spec fn Contraction.origin(self, choices: Choices, group: Int) -> Int {
   choices.source(@slot(group))

@@ -6,7 +6,7 @@
 
 part proofs/tolls
 
-import ./contraction { Contraction }
+import ./contraction { Contraction, member_holds, only_loops_hold }
 import ./hierarchy { Hierarchy, ancestors_are_higher, under_in_turn }
 
 pub type Tolls {
@@ -18,7 +18,7 @@ pub type Tolls {
 
 // Returns none if the contraction's tolls wouldn't show anything.
 pub fn Tolls.of(contraction: Contraction) -> Tolls? {
-  claim if result is some(tolls) { tolls.node_count() == contraction.top }
+  claim if result is some(tolls) { tolls.are_of(contraction) }
 
   groups = try Hierarchy.of(contraction.owners, contraction.top)
   charges = contraction.tolls
@@ -53,6 +53,13 @@ pub fn Tolls.total(self) -> i128 {
 // Returns the smallest group that holds both nodes.
 pub fn Tolls.group_of(self, a: Size, b: Size) -> Size {
   proved require a <= @node_count(), b <= @node_count()
+  claim result < @charges.size and @groups.holds(result, a) and @groups.holds(result, b)
+  claim every other: Int {
+    if @groups.holds(other, a) and @groups.holds(other, b) { @groups.holds(other, result) }
+  }
+
+  claim never panics
+  claim terminates
 
   @groups.meet(a, b)
 }
@@ -65,6 +72,12 @@ pub fn Tolls.between(self, from: Size, to: Size) -> i128 {
   shared = @group_of(from, to)
   proof due_is_bounded(self, from, to, shared)
   @levels[to] - @levels[shared]
+}
+
+pub spec fn Tolls.are_of(self, contraction: Contraction) -> Bool {
+  @groups.top == contraction.top
+    and @groups.parents == contraction.owners
+    and @charges == contraction.tolls
 }
 
 pub spec fn Tolls.sum(self) -> Int { range_list(0, @charges.size).sum(group => @charge(group)) }

@@ -55,6 +55,14 @@ proof fn ranks_fall(sources: [Int]) {
   }
 }
 
+// Whether the detour's arc isn't in the best tree, and its fork and cost are as they should be.
+spec fn is_detour(solution: Solution, detour: Detour) -> Bool {
+  arc = (solution.choices.arcs.get(detour.slot) else none) else return false
+  solution.slots.get(arc.to) != detour.slot
+    and detour.fork <= solution.choices.top
+    and detour.fork != arc.to
+}
+
 // Whether every arc outside the best tree either closes a loop, or adds no less than `least` does.
 spec fn is_least(solution: Solution, least: Detour?, count: Int) -> Bool {
   every slot in 0..count {

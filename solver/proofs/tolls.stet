@@ -128,3 +128,31 @@ proof fn due_is_bounded(tolls: Tolls, from: Int, to: Int, shared: Int) {
     if group < tolls.node_count() { node_holds_only_itself(tolls, group, to) }
   }
 }
+
+proof fn groups_are_the_same(tolls: Tolls, c: Contraction, group: Int, item: Int) {
+  require tolls.are_of(c), c.is_nested(), 0 <= item < c.owners.size
+  decreases tolls.groups.depths[item]
+  claim tolls.groups.holds(group, item) == (group == c.top or c.holds(group, item))
+
+  if item != c.top { groups_are_the_same(tolls, c, group, c.owners[item]) }
+}
+
+// The smallest group that holds both ends of an arc has them in different members.
+pub proof fn ends_are_apart(tolls: Tolls, c: Contraction, from: Size, to: Size) {
+  spec owner = tolls.group_of(from, to)
+
+  require tolls.are_of(c), c.is_nested(), from <= c.top, to < c.top, from != to
+
+  claim owner == c.top or (c.holds(owner, from) and c.holds(owner, to) and owner != to)
+  claim not c.holds(c.member_of(owner, to), from)
+
+  groups_are_the_same(tolls, c, owner, from)
+  groups_are_the_same(tolls, c, owner, to)
+  if owner != c.top { only_loops_hold(c, owner, from) }
+  member = c.member_of(owner, to)
+  member_holds(c, owner, to)
+  only_loops_hold(c, member, to)
+  groups_are_the_same(tolls, c, member, from)
+  groups_are_the_same(tolls, c, member, to)
+  ancestors_are_higher(tolls.groups.parents, tolls.groups.depths, owner, member)
+}
