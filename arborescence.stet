@@ -7,9 +7,10 @@ pub module
 part rules
 
 import ./solver/choices {
-  Choices, arcs_are_in_range, arcs_as_tree, sealed_is_cut_off, order_is_kept,
+  Choices, arcs_are_in_range, arcs_as_tree, sealed_is_cut_off, order_is_kept, roots_hang_from_top,
   sealed_nodes_never_end, tree_as_arcs,
 }
+import ./solver/contraction { root_groups_are_right }
 import ./solver/solution { Solution, best_is_cheapest }
 
 // Lets `from` be the parent of `to`. The cost may be negative.
@@ -179,7 +180,10 @@ fn Problem.best_tree(self, solution: Solution) -> Tree fails NoTree {
   }
 
   if @has_too_many_roots(edges) {
-    fail :no_common_root(solution.contraction.root_groups(choices))
+    groups = solution.contraction.root_groups(choices)
+    proof roots_hang_from_top(self, choices, solution.slots, edges)
+    proof root_groups_are_right(self, solution.contraction, choices, solution.slots, groups)
+    fail :no_common_root(groups)
   }
 
   @tree_of(edges)

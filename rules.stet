@@ -118,7 +118,7 @@ pub spec fn Problem.is_explained_by(self, reason: NoTree) -> Bool {
   match reason {
     :clash(clash) => @has_clash(clash)
     :unreachable(nodes) => @is_free_of_clashes() and @are_unreachable(nodes)
-    :no_common_root(_) => @is_free_of_clashes()
+    :no_common_root(groups) => @is_free_of_clashes() and @roots is :free and @need_own_roots(groups)
   }
 }
 
@@ -174,6 +174,28 @@ pub spec fn Problem.is_cut_off(self, nodes: [Int]) -> Bool {
 pub spec fn Problem.are_unreachable(self, nodes: [Int]) -> Bool {
   nodes.size > 0 and is_rising(nodes) and @is_cut_off(nodes) and every others: [Int] {
     if @is_cut_off(others) { is_subset(others, nodes) }
+  }
+}
+
+// Whether these are all the smallest sealed groups, in the order of their lowest nodes, and there's
+// more than one.
+pub spec fn Problem.need_own_roots(self, groups: [List<Int>]) -> Bool {
+  groups.size > 1
+    and (every group in groups {
+      group.size > 0 and is_rising(group) and @is_smallest_sealed(group)
+    })
+    and (every at in 1..groups.size { groups[at - 1][0] < groups[at][0] })
+    and every nodes: [Int] {
+      if nodes.size > 0 and @is_sealed(nodes) {
+        any group in groups { is_subset(group, nodes) }
+      }
+    }
+}
+
+// Whether a group is sealed, and every sealed group that has one of its nodes has them all.
+pub spec fn Problem.is_smallest_sealed(self, group: [Int]) -> Bool {
+  @is_sealed(group) and every others: [Int] {
+    if @is_sealed(others) and any node in others { group.has(node) } { is_subset(group, others) }
   }
 }
 

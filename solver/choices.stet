@@ -240,6 +240,19 @@ pub spec fn Choices.is_sealed(self, nodes: [Int]) -> Bool {
   }
 }
 
+// The same, but an arc from the top may lead to them.
+pub spec fn Choices.is_closed(self, nodes: [Int]) -> Bool {
+  (every node in nodes { 0 <= node < @top }) and every slot in @arcs {
+    if slot is some(arc) and nodes.has(arc.to) { arc.from == @top or nodes.has(arc.from) }
+  }
+}
+
+pub spec fn Choices.has_penalty(self) -> Bool {
+  every slot in @arcs {
+    if slot is some(arc) and arc.from == @top { arc.cost == (@top + 1) * (1 << 64) }
+  }
+}
+
 pub spec fn Choices.reach_every_node(self) -> Bool {
   every nodes: [Int] { nodes.size == 0 or not @is_sealed(nodes) }
 }

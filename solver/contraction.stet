@@ -11,8 +11,10 @@ part proofs/growth
 part proofs/offered
 part proofs/search
 part proofs/reopening
+part proofs/root_groups
 
-import ./choices { Choices }
+import ../arborescence { Problem, is_rising, is_subset }
+import ./choices { Choices, closed_is_sealed, free_roots_have_penalty }
 import ./offers { Offer, Offers }
 
 // Each list has an item for each group. The nodes come first, then the top, and then the loops,
@@ -136,19 +138,40 @@ fn Contraction.reopen_with(self, picks: [Pick?]) -> List<Int> {
 
 // Returns the nodes of each outermost group that hangs straight from the top, in order.
 pub fn Contraction.root_groups(self, choices: Choices) -> List<List<Int>> {
+  proved require @is_complete(choices)
+  claim @has_root_groups(choices, result, @top)
+  claim never panics
+  claim terminates
+
   var holders = List.filled_by(@owners.size, group => group)
   for group, owner in reverse @owners {
+    invariant holders.size == @owners.size and every other, holder in holders {
+      holder == if other < group { other } else { @outermost(other) }
+    }
+
     if owner != @top { holders[group] = holders[owner] }
   }
 
-  var members = Map<Int, List<Int>>()
-  for node, group in holders[..@top] {
-    if @picks[group] is some(pick) and choices.arc(pick.slot).from == @top {
-      members.get_or_insert(group, []).push(node)
+  var groups = List<List<Int>>(), places: List<Size?> = List.filled(holders.size, none)
+  for node, holder in holders[..@top] {
+    invariant @has_root_groups(choices, groups, node) and places.size == holders.size
+    invariant every at, group in groups { places.get(@outermost(group[0])) == some(some(at)) }
+    invariant every other, place in places {
+      if place is some(at) { at < groups.size and @outermost(groups[at][0]) == other }
+    }
+
+    proof outermost_holds(self, choices, node)
+    if @picks[holder] is some(pick) and choices.arc(pick.slot).from == @top {
+      if places[holder] is some(place) {
+        groups[place].push(node)
+      } else {
+        places[holder] = groups.size
+        groups.push([node])
+      }
     }
   }
 
-  members.values()
+  groups
 }
 
 fn Contraction.add_group(edit self, ring: ProofOnly<List<Int>>) {
