@@ -6,6 +6,7 @@ part proofs/choices, proofs/restatement
 import ../arborescence { NoTree, Problem, is_rising, is_subset, root_count }
 import ./constraints { Constraints }
 import ./hierarchy { Hierarchy }
+import ./total { Total }
 
 // One way for the node `to` to get a parent.
 pub data Arc { from: Size, to: Size, cost: i128 }
@@ -80,12 +81,19 @@ pub fn Choices.shape_of(self, slots: [Int]) -> Hierarchy? {
   shape
 }
 
-pub fn Choices.total(self, slots: [Int]) -> i128 {
-  require slots.size == @top
-  claim result == @cost(slots)
+pub fn Choices.total(self, slots: [Int]) -> Total {
+  proved require @is_tree(slots)
+  claim result.value() == @cost(slots)
+  claim never panics
 
-  var total = i128(0)
-  for slot in slots { total += @arc(slot).cost }
+  var total = Total {}
+  for at, slot in slots {
+    invariant total.is_within(at)
+    invariant total.value() == range_list(0, at).sum(node => @cost_at(slots, node))
+
+    total = total.plus(@arc(slot).cost)
+  }
+
   total
 }
 

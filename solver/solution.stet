@@ -72,7 +72,7 @@ pub fn Solution.runner_up(self) -> List<Int>? {
   proof ends_are_apart(@tolls, @contraction, detour.fork, arc.to)
   slots = @contraction.reopen_through(detour.slot, arc.to, @tolls.group_of(detour.fork, arc.to))
   is_other_tree = slots != @slots and @choices.shape_of(slots) is not none
-  if not is_other_tree or @choices.total(slots) != @tolls.total() + detour.extra_cost {
+  if not is_other_tree or @choices.total(slots) != @tolls.total().plus(detour.extra_cost) {
     panic("the cheapest detour didn't give the runner-up")
   }
 

@@ -8,6 +8,7 @@ part proofs/tolls
 
 import ./contraction { Contraction, member_holds, only_loops_hold }
 import ./hierarchy { Hierarchy, ancestors_are_higher, under_in_turn }
+import ./total { Total }
 
 pub type Tolls {
   groups: Hierarchy,
@@ -44,10 +45,19 @@ fn are_sound(groups: Hierarchy, charges: [i128], levels: [i128]) -> Bool {
 
 pub fn Tolls.node_count(self) -> Size { @groups.top }
 
-pub fn Tolls.total(self) -> i128 {
-  claim result == @sum()
+pub fn Tolls.total(self) -> Total {
+  claim result.value() == @sum() and result.is_within(@charges.size)
+  claim never panics
 
-  @charges.sum()
+  var total = Total {}
+  for at, charge in @charges {
+    invariant total.is_within(at)
+    invariant total.value() == range_list(0, at).sum(group => @charge(group))
+
+    total = total.plus(charge)
+  }
+
+  total
 }
 
 // Returns the smallest group that holds both nodes.

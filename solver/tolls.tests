@@ -6,7 +6,7 @@ fn tolls_of(take owners: List<Size>, take tolls: List<i128>) -> Tolls? {
 test "an arc pays for each group that it enters" {
   tolls = tolls_of([4, 4, 3, 3, 3], [-1, 2, 30, 0, 400]) else panic("they're sound")
   expect tolls.between(1, 0) == -1 and tolls.between(2, 1) == 402 and tolls.between(3, 2) == 30
-  expect tolls.total() == 431
+  expect tolls.total() == Total { low: 431 }
 }
 
 test "tolls that a tree could undercut are refused" {
