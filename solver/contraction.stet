@@ -11,10 +11,13 @@ part proofs/growth
 part proofs/offered
 part proofs/search
 part proofs/reopening
-part proofs/root_groups
+part proofs/root_groups, proofs/tree
 
 import ../arborescence { Problem, is_rising, is_subset }
-import ./choices { Choices, closed_is_sealed, free_roots_have_penalty }
+import ./choices {
+  Choices, closed_is_sealed, free_roots_have_penalty, reaches_top, reaching, reaching_spreads_down,
+  spread_down,
+}
 import ./offers { Offer, Offers }
 
 // Each list has an item for each group. The nodes come first, then the top, and then the loops,
