@@ -107,6 +107,8 @@ pub fn cheapest(problem: Problem) -> Tree fails Invalid | NoTree {
   claim if fails Invalid(mistake) { problem.has_mistake(mistake) }
   claim if fails NoTree(reason) { problem.is_explained_by(reason) }
   claim if succeeds { problem.is_best(result) }
+  claim never panics
+  claim terminates
 
   problem.best_tree(problem.solve())
 }
@@ -129,6 +131,8 @@ fn Problem.solve(self) -> Solution {
   claim if fails Invalid(mistake) { @has_mistake(mistake) }
   claim if fails NoTree(reason) { @is_explained_by(reason) and not @has_tree() }
   claim if succeeds { result.choices.restate(self) and @is_free_of_clashes() }
+  claim never panics
+  claim terminates
 
   @validate()
   choices = Choices.of(self)
@@ -167,6 +171,8 @@ fn Problem.best_tree(self, solution: Solution) -> Tree fails NoTree {
   claim if succeeds { @is_best(result) } else { not @has_tree() }
   claim if fails NoTree(reason) { @is_explained_by(reason) }
   claim if succeeds { result.edges == solution.choices.edges_of(solution.slots) }
+  claim never panics
+  claim terminates
 
   choices = solution.choices
   edges = choices.edges_of(solution.slots)
@@ -220,8 +226,9 @@ fn Problem.has_too_many_roots(self, edges: [Int?]) -> Bool {
 }
 
 fn Problem.tree_of(self, take edges: List<Int?>) -> Tree {
-  claim result.edges == old edges
-  claim if @permits(result.edges) { @accepts(result) }
+  proved require @is_valid(), @permits(edges)
+  claim result.edges == old edges and @accepts(result)
+  claim never panics
 
   var total = i128(0)
   for node, incoming in edges {

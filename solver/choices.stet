@@ -5,7 +5,7 @@ part proofs/choices, proofs/restatement
 
 import ../arborescence { NoTree, Problem, is_rising, is_subset, root_count }
 import ./constraints { Constraints }
-import ./hierarchy { Hierarchy }
+import ./hierarchy { Hierarchy, ranks_fall_to }
 import ./total { Total }
 
 // One way for the node `to` to get a parent.
@@ -59,7 +59,11 @@ pub fn Choices.arc(self, slot: Int) -> Arc { @arcs[slot] else panic("only usable
 
 // Returns the tree that some arcs make, or none if they aren't one for each node, or have a loop.
 pub fn Choices.shape_of(self, slots: [Int]) -> Hierarchy? {
-  claim if result is some(shape) { @is_tree(slots) and is_shape(shape, @sources(slots)) }
+  proved require @is_well_formed(), every slot in slots { 0 <= slot < @arcs.size }
+  claim (result is not none) == @is_tree(slots)
+  claim if result is some(shape) { is_shape(shape, @sources(slots)) }
+  claim never panics
+  claim terminates
 
   if slots.size != @top { return none }
   var parents: List<Size> = List.filled(@top + 1, @top)
@@ -71,6 +75,10 @@ pub fn Choices.shape_of(self, slots: [Int]) -> Hierarchy? {
     arc = try @arcs[slot]
     if arc.to != node { return none }
     parents[node] = arc.from
+  }
+
+  prove if @is_tree(slots) { ranks_fall_to(@top, parents, ranks_of(@sources(slots))) } by {
+    ranks_fall(@sources(slots))
   }
 
   shape = try Hierarchy.of(parents, @top)

@@ -16,7 +16,7 @@ pub type Hierarchy {
   claim is_layered(@parents, @depths, @top)
   claim @tips.size == @parents.size and @exits.size == @parents.size
   claim every item, tip in @tips {
-    tip < @parents.size and is_under(@parents, @depths, tip, item)
+    tip < @parents.size and is_under(@parents, @depths, tip, item) and is_leaf(@parents, @top, tip)
   }
   claim every item, exit in @exits {
     exit < @parents.size and is_under(@parents, @depths, item, exit)
@@ -47,6 +47,10 @@ pub spec fn is_under(parents: [Size], depths: [Size], item: Int, ancestor: Int) 
   parent = parents.get(item) else return false
   (depths.get(parent) else 0) < (depths.get(item) else 0)
     and is_under(parents, depths, parent, ancestor)
+}
+
+pub spec fn is_leaf(parents: [Size], top: Int, item: Int) -> Bool {
+  every child, parent in parents { child == top or parent != item }
 }
 
 pub spec fn Hierarchy.holds(self, ancestor: Int, item: Int) -> Bool {
@@ -101,7 +105,7 @@ pub fn Hierarchy.of(take parents: List<Size>, top: Size) -> Hierarchy? {
 // Returns one of the leaves at or below an item.
 pub fn Hierarchy.leaf_under(self, item: Size) -> Size {
   require item < @parents.size
-  claim @holds(item, result)
+  claim result < @parents.size and @holds(item, result) and is_leaf(@parents, @top, result)
 
   @tips[item]
 }
@@ -220,12 +224,13 @@ fn depths_of(parents: [Size], top: Size, order: [Size]) -> List<Size>? {
   require top < parents.size, every parent in parents { parent < parents.size }
   proved require is_children_first(parents, top, order)
   claim if result is some(depths) { is_layered(parents, depths, top) }
-  claim if has_all_but_top(parents, top, order) { result is not none }
+  claim (result is not none) == has_all_but_top(parents, top, order)
 
   var depths: List<Size> = List.filled(parents.size, 0)
   for at, item in reverse order {
     invariant depths.size == parents.size and depths[top] == 0
     invariant every depth in depths { depth <= order.size - at }
+    invariant every other, depth in depths { depth == 0 or order.has(other) }
     invariant every done in at..order.size {
       depths[order[done]] == depths[parents[order[done]]] + 1
     }
@@ -243,13 +248,20 @@ fn depths_of(parents: [Size], top: Size, order: [Size]) -> List<Size>? {
 
 fn tips_of(parents: [Size], depths: [Size], top: Size, order: [Size]) -> List<Size> {
   proved require is_layered(parents, depths, top), is_children_first(parents, top, order)
-  claim result.size == parents.size
+  proved require has_all_but_top(parents, top, order)
+  claim result.size == parents.size and every tip in result { is_leaf(parents, top, tip) }
   claim every item, tip in result { tip < parents.size and is_under(parents, depths, tip, item) }
   claim never panics
 
   var tips: List<Size> = List.filled_by(parents.size, item => item)
   var sizes = List.filled(parents.size, 1), largest_child = List.filled(parents.size, 0)
-  for item in order {
+  for at, item in order {
+    invariant every later in at..order.size { sizes[order[later]] > 0 }
+    invariant every done in 0..at { largest_child[parents[order[done]]] > 0 }
+    invariant every other, tip in tips {
+      if largest_child[other] == 0 { tip == other } else { is_leaf(parents, top, tip) }
+    }
+
     invariant sizes.sum() == parents.size and every size in sizes { size >= 0 }
 
     parent = parents[item]

@@ -5,10 +5,10 @@
 
 part proofs/solution
 
-import ./choices { Choices, is_shape, reaches_top }
-import ./contraction { Contraction, complete_can_reopen }
+import ./choices { Choices, is_ranked, is_shape, ranks_fall, ranks_of }
+import ./contraction { Contraction, complete_can_reopen, reopening_gives_a_tree, tolls_are_fair }
 import ./hierarchy { Hierarchy }
-import ./tolls { Tolls, ends_are_apart, every_tree_pays, is_ranked }
+import ./tolls { Tolls, ends_are_apart, every_tree_pays, arc_covers_its_tolls, sum_is_of_tolls }
 
 // A tree, with the evidence that none is cheaper.
 pub type Solution {
@@ -27,6 +27,8 @@ pub type Solution {
 pub fn Solution.of(take choices: Choices) -> Solution {
   proved require choices.is_well_formed(), choices.reach_every_node()
   claim identical(result.choices, old choices)
+  claim never panics
+  claim terminates
 
   contraction = Contraction.of(choices)
   Solution.checked(choices, contraction) else panic("the contraction didn't find a cheapest tree")
@@ -34,14 +36,20 @@ pub fn Solution.of(take choices: Choices) -> Solution {
 
 fn Solution.checked(take choices: Choices, take contraction: Contraction) -> Solution? {
   proved require contraction.is_complete(choices)
-  claim if result is some(solution) { identical(solution.choices, old choices) }
+  claim result is some(solution) and identical(solution.choices, old choices)
+  claim never panics
+  claim terminates
 
   proof complete_can_reopen(contraction, choices)
   slots = contraction.reopen()
+  proof reopening_gives_a_tree(contraction, choices, slots)
   shape = try choices.shape_of(slots)
+  proof tolls_are_fair(contraction, choices)
   tolls = try Tolls.of(contraction)
+  proof sum_is_of_tolls(tolls, contraction)
   if tolls.node_count() != choices.top or choices.total(slots) != tolls.total() { return none }
-  for usable in choices.arcs {
+  for slot, usable in choices.arcs {
+    proof arc_covers_its_tolls(tolls, contraction, choices, slot)
     if usable is some(arc) and arc.cost < tolls.between(arc.from, arc.to) { return none }
   }
 

@@ -88,3 +88,45 @@ pub proof fn reaching_spreads_down(sources: [Int]) {
     reaches_top(sources, node, sources.size + 1) == reaches_top(sources, source, sources.size)
   }
 }
+
+// Whether following `sources` from any node ends at the top, which the falling ranks show.
+pub spec fn is_ranked(sources: [Int], ranks: [Int]) -> Bool {
+  ranks.size == sources.size + 1
+    and (every rank in ranks { rank >= 0 })
+    and every node, source in sources {
+      0 <= source <= sources.size and ranks[source] < ranks[node]
+    }
+}
+
+// How many steps the top is from a node, counting no further than `limit`.
+spec fn distance(sources: [Int], node: Int, limit: Int) -> Int {
+  decreases limit
+  claim 0 <= result <= max(limit, 0)
+
+  source = sources.get(node) else return 0
+  if limit <= 0 { 0 } else { 1 + distance(sources, source, limit - 1) }
+}
+
+pub spec fn ranks_of(sources: [Int]) -> [Int] {
+  range_list(0, sources.size + 1).map(node => distance(sources, node, sources.size))
+}
+
+proof fn distance_settles(sources: [Int], node: Int, limit: Int) {
+  require reaches_top(sources, node, limit), limit >= 0
+  decreases limit
+  claim distance(sources, node, limit + 1) == distance(sources, node, limit)
+
+  if node != sources.size { distance_settles(sources, sources[node], limit - 1) }
+}
+
+pub proof fn ranks_fall(sources: [Int]) {
+  require every node in 0..sources.size { reaches_top(sources, node, sources.size) }
+  claim is_ranked(sources, ranks_of(sources))
+
+  prove every node, source in sources {
+    0 <= source <= sources.size
+      and distance(sources, source, sources.size) < distance(sources, node, sources.size)
+  } by {
+    distance_settles(sources, source, sources.size - 1)
+  }
+}

@@ -146,3 +146,61 @@ pub proof fn payments_are_bounded(c: Contraction, choices: Choices, group: Int, 
     payments_are_close(c, choices, group, c.entry(group), node)
   }
 }
+
+// The tolls of a group and of all the loops around it.
+pub spec fn Contraction.level(self, group: Int) -> Int {
+  decreases @owners.size - group
+
+  owner = @owners.get(group) else return 0
+  @toll(group) + if owner != @top and group < owner < @owners.size { @level(owner) } else { 0 }
+}
+
+pub proof fn levels_differ_by_paid(c: Contraction, item: Int, group: Int) {
+  require c.is_nested(), c.holds(group, item)
+  decreases group - item
+  claim c.level(item) == c.paid(item, group) + c.level(group)
+
+  if item != group { levels_differ_by_paid(c, c.owners[item], group) }
+}
+
+// Whether each loop has a member and a toll that isn't negative, and the tolls can be added up.
+pub spec fn Contraction.has_fair_tolls(self) -> Bool {
+  @is_nested()
+    and @toll(@top) == 0
+    and (every group in @top + 1..@owners.size {
+      @toll(group) >= 0 and any owner in @owners { owner == group }
+    })
+    and every group in 0..@owners.size { -(1 << 123) <= @level(group) <= 1 << 123 }
+}
+
+pub proof fn tolls_are_fair(c: Contraction, choices: Choices) {
+  require c.is_complete(choices)
+  claim c.has_fair_tolls()
+
+  complete_can_reopen(c, choices)
+
+  // A loop's pick also enters one of its members, which paid no more than was left of it.
+  prove every group in c.top + 1..c.owners.size {
+    c.toll(group) >= 0 and any owner in c.owners { owner == group }
+  } by {
+    member = c.member_of(group, c.entry(group))
+    prove c.has_best_pick(choices, group)
+    member_holds(c, group, c.entry(group))
+    if c.holds(member, c.origin(choices, group)) {
+      owner_holds(c, member, c.origin(choices, group))
+    }
+
+    prove c.is_entered_by(choices, member, c.slot(group)) and c.has_best_pick(choices, member)
+  }
+
+  prove every group in 0..c.owners.size { -(1 << 123) <= c.level(group) <= 1 << 123 } by {
+    if group != c.top {
+      node = c.entry(group)
+      outermost_holds(c, choices, node)
+      levels_differ_by_paid(c, node, group)
+      levels_differ_by_paid(c, node, c.outermost(node))
+      payments_are_bounded(c, choices, group, node)
+      payments_are_bounded(c, choices, c.outermost(node), node)
+    }
+  }
+}

@@ -22,39 +22,6 @@ pub proof fn best_is_cheapest(solution: Solution, rival: [Int]) {
   )
 }
 
-// How many steps the top is from a node, counting no further than `limit`.
-spec fn distance(sources: [Int], node: Int, limit: Int) -> Int {
-  decreases limit
-  claim result >= 0
-
-  source = sources.get(node) else return 0
-  if limit <= 0 { 0 } else { 1 + distance(sources, source, limit - 1) }
-}
-
-spec fn ranks_of(sources: [Int]) -> [Int] {
-  range_list(0, sources.size + 1).map(node => distance(sources, node, sources.size))
-}
-
-proof fn distance_settles(sources: [Int], node: Int, limit: Int) {
-  require reaches_top(sources, node, limit), limit >= 0
-  decreases limit
-  claim distance(sources, node, limit + 1) == distance(sources, node, limit)
-
-  if node != sources.size { distance_settles(sources, sources[node], limit - 1) }
-}
-
-proof fn ranks_fall(sources: [Int]) {
-  require every node in 0..sources.size { reaches_top(sources, node, sources.size) }
-  claim is_ranked(sources, ranks_of(sources))
-
-  prove every node, source in sources {
-    0 <= source <= sources.size
-      and distance(sources, source, sources.size) < distance(sources, node, sources.size)
-  } by {
-    distance_settles(sources, source, sources.size - 1)
-  }
-}
-
 // Whether the detour's arc isn't in the best tree, and its fork and cost are as they should be.
 spec fn is_detour(solution: Solution, detour: Detour) -> Bool {
   arc = (solution.choices.arcs.get(detour.slot) else none) else return false

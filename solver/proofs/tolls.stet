@@ -1,14 +1,5 @@
 part of tolls
 
-// Whether following `sources` from any node ends at the top, which the falling ranks show.
-pub spec fn is_ranked(sources: [Int], ranks: [Int]) -> Bool {
-  ranks.size == sources.size + 1
-    and (every rank in ranks { rank >= 0 })
-    and every node, source in sources {
-      0 <= source <= sources.size and ranks[source] < ranks[node]
-    }
-}
-
 // The arcs of any tree owe at least all the tolls.
 pub proof fn every_tree_pays(tolls: Tolls, sources: [Int], ranks: [Int]) {
   require sources.size == tolls.node_count(), is_ranked(sources, ranks)
@@ -129,6 +120,15 @@ proof fn due_is_bounded(tolls: Tolls, from: Int, to: Int, shared: Int) {
   }
 }
 
+proof fn leaf_is_a_node(groups: Hierarchy, c: Contraction, group: Int, leaf: Int) {
+  require c.has_fair_tolls(), groups.top == c.top, groups.parents == c.owners
+  require c.top < group < c.owners.size, 0 <= leaf < c.owners.size
+  require groups.holds(group, leaf), is_leaf(groups.parents, groups.top, leaf)
+  claim leaf < c.top
+
+  ancestors_are_higher(groups.parents, groups.depths, leaf, group)
+}
+
 proof fn groups_are_the_same(tolls: Tolls, c: Contraction, group: Int, item: Int) {
   require tolls.are_of(c), c.is_nested(), 0 <= item < c.owners.size
   decreases tolls.groups.depths[item]
@@ -155,4 +155,39 @@ pub proof fn ends_are_apart(tolls: Tolls, c: Contraction, from: Size, to: Size) 
   groups_are_the_same(tolls, c, member, from)
   groups_are_the_same(tolls, c, member, to)
   ancestors_are_higher(tolls.groups.parents, tolls.groups.depths, owner, member)
+}
+
+pub proof fn between_is_paid(tolls: Tolls, c: Contraction, from: Size, to: Size) {
+  spec member = c.member_of(tolls.group_of(from, to), to)
+
+  require tolls.are_of(c), c.is_nested(), from <= c.top, to < c.top, from != to
+
+  claim tolls.between(from, to) == c.paid(to, member) + c.toll(member)
+
+  ends_are_apart(tolls, c, from, to)
+  member_holds(c, tolls.group_of(from, to), to)
+  levels_differ_by_paid(c, to, member)
+}
+
+// An arc enters the member that holds its end, whose pick had no more left of its cost.
+pub proof fn arc_covers_its_tolls(tolls: Tolls, c: Contraction, choices: Choices, slot: Int) {
+  require tolls.are_of(c), c.is_complete(choices), 0 <= slot < choices.arcs.size
+  claim if choices.arcs[slot] is some(arc) { arc.cost >= tolls.between(arc.from, arc.to) }
+
+  if choices.arcs[slot] is some(arc) {
+    owner = tolls.group_of(arc.from, arc.to)
+    member = c.member_of(owner, arc.to)
+    ends_are_apart(tolls, c, arc.from, arc.to)
+    between_is_paid(tolls, c, arc.from, arc.to)
+    member_holds(c, owner, arc.to)
+    only_loops_hold(c, member, arc.to)
+    prove c.is_entered_by(choices, member, slot) and c.has_best_pick(choices, member)
+  }
+}
+
+pub proof fn sum_is_of_tolls(tolls: Tolls, c: Contraction) {
+  require tolls.are_of(c)
+  claim tolls.sum() == range_list(0, c.owners.size).sum(group => c.toll(group))
+
+  sum_same(range_list(0, c.owners.size), group => tolls.charge(group), group => c.toll(group))
 }
