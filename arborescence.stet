@@ -121,6 +121,8 @@ pub fn best_two(problem: Problem) -> BestTwo fails Invalid | NoTree {
   claim if fails NoTree(reason) { problem.is_explained_by(reason) }
   claim if succeeds { problem.is_best(result.best) }
   claim if succeeds { problem.is_runner_up(result.runner_up, result.best.edges) }
+  claim never panics
+  claim terminates
 
   solution = problem.solve()
   BestTwo { best: problem.best_tree(solution), runner_up: problem.runner_up_tree(solution) }
@@ -198,6 +200,8 @@ fn Problem.best_tree(self, solution: Solution) -> Tree fails NoTree {
 fn Problem.runner_up_tree(self, solution: Solution) -> Tree? {
   proved require @is_valid(), solution.choices.restate(self)
   claim @is_runner_up(result, solution.choices.edges_of(solution.slots))
+  claim never panics
+  claim terminates
 
   choices = solution.choices
   spec best = choices.edges_of(solution.slots)

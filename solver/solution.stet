@@ -3,12 +3,21 @@
 // The runner-up is found as Camerini, Fratta and Maffioli showed. One group gives up its pick for
 // another arc, and the loops are reopened again. That can change many edges inside the group.
 
-part proofs/solution
+part proofs/solution, proofs/detour
 
-import ./choices { Choices, is_ranked, is_shape, ranks_fall, ranks_of }
-import ./contraction { Contraction, complete_can_reopen, reopening_gives_a_tree, tolls_are_fair }
-import ./hierarchy { Hierarchy }
-import ./tolls { Tolls, ends_are_apart, every_tree_pays, arc_covers_its_tolls, sum_is_of_tolls }
+import ./choices {
+  Arc, Choices, is_ranked, is_shape, ranks_fall, ranks_of, reaches_top, reaching,
+  reaching_spreads_down, spread_down,
+}
+import ./contraction {
+  Contraction, Pick, arc_is_tight, bills_add_up, complete_can_reopen, entry_gets_the_pick,
+  holders_line_up, holds_in_turn, marks_fill_group, member_holds, only_loops_hold, payer_holds,
+  payer_is_shared, pick_is_inside, reopening_gives_a_tree, tolls_are_fair,
+}
+import ./hierarchy { Hierarchy, ancestors_are_higher }
+import ./tolls {
+  Tolls, arc_covers_its_tolls, between_is_paid, ends_are_apart, every_tree_pays, sum_is_of_tolls,
+}
 
 // A tree, with the evidence that none is cheaper.
 pub type Solution {
@@ -65,6 +74,9 @@ pub fn Solution.runner_up(self) -> List<Int>? {
     }
   }
 
+  claim never panics
+  claim terminates
+
   least = @cheapest_detour()
   prove every rival: [Int] {
     if @choices.is_tree(rival) and rival != @slots {
@@ -79,6 +91,8 @@ pub fn Solution.runner_up(self) -> List<Int>? {
   proof complete_can_reopen(@contraction, @choices)
   proof ends_are_apart(@tolls, @contraction, detour.fork, arc.to)
   slots = @contraction.reopen_through(detour.slot, arc.to, @tolls.group_of(detour.fork, arc.to))
+  proof member_holds(@contraction, @tolls.group_of(detour.fork, arc.to), arc.to)
+  proof detour_gives_a_tree(self, detour, arc, slots)
   is_other_tree = slots != @slots and @choices.shape_of(slots) is not none
   if not is_other_tree or @choices.total(slots) != @tolls.total().plus(detour.extra_cost) {
     panic("the cheapest detour didn't give the runner-up")
@@ -95,6 +109,8 @@ data Detour { slot: Size, fork: Size, extra_cost: i128 }
 fn Solution.cheapest_detour(self) -> Detour? {
   claim is_least(self, result, @choices.arcs.size)
   claim if result is some(detour) { is_detour(self, detour) }
+  claim never panics
+  claim terminates
 
   var cheapest: Detour? = none
   for slot, usable in @choices.arcs {

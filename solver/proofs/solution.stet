@@ -28,6 +28,8 @@ spec fn is_detour(solution: Solution, detour: Detour) -> Bool {
   solution.slots.get(arc.to) != detour.slot
     and detour.fork <= solution.choices.top
     and detour.fork != arc.to
+    and detour.fork == solution.shape.meet(arc.from, arc.to)
+    and detour.extra_cost == arc.cost - solution.tolls.between(detour.fork, arc.to)
 }
 
 // Whether every arc outside the best tree either closes a loop, or adds no less than `least` does.
