@@ -1,7 +1,7 @@
 // Harms that must never happen, in terms of what a caller reads and not of the rules in rules.stet.
 // This file is only here for its proofs.
 
-import ./arborescence { Problem, Tree, best_two, cheapest }
+import ./arborescence { NoTree, Problem, Tree, best_two, cheapest }
 import ./solver/choices { no_node_is_its_own_parent }
 import ./solver/constraints { no_other_root }
 
@@ -36,4 +36,28 @@ pub fn runner_up_never_beats_the_best(problem: Problem) -> Bool {
   two = best_two(problem)
   other = two.runner_up else return true
   other.total >= two.best.total and two.best.total == cheapest(problem).total
+}
+
+// A problem that has a tree gets one, and it's the same from both calls, even in a tie.
+pub fn both_calls_agree(problem: Problem) -> Bool {
+  claim if problem.is_valid() and problem.has_tree() { succeeds }
+  claim if succeeds { result }
+  claim never panics
+  claim terminates
+
+  best_two(problem).best == cheapest(problem)
+}
+
+// With no edges required or forbidden, a node that has an edge from the root is never blamed.
+pub fn children_of_the_root_are_reachable(problem: Problem, index: Size) -> Bool {
+  claim if succeeds { result }
+
+  edge = problem.edges.get(index) else return true
+  is_plain = problem.required.is_empty() and problem.forbidden.is_empty()
+  if not is_plain or problem.roots != :fixed(edge.from) { return true }
+  _ = cheapest(problem) catch NoTree(reason) {
+    return reason is :unreachable(nodes) and not nodes.has(edge.to)
+  }
+
+  true
 }
