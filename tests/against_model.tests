@@ -45,3 +45,17 @@ test "the model won't ask for a common root unless the root is free" {
   problem = Problem { node_count: 2, edges: [], roots: each(Roots.free, Roots.fixed(0)) }
   expect model.explains(problem, :no_common_root([[0], [1]])) == (problem.roots is :free)
 }
+
+test "listing the required and forbidden edges twice changes nothing" (seed: Int) {
+  var rng = random.new(seed)
+  var problem = random_problem(edit rng, 5, 15)
+  constrain(edit rng, edit problem)
+  Problem { required, forbidden, .. } = problem
+  twice = Problem { ..problem, required: required + required, forbidden: forbidden + forbidden }
+  two = best_two(problem) catch NoTree(reason) {
+    expect best_two(twice) fails NoTree(same) and same == reason
+    return
+  }
+
+  expect best_two(twice) == two
+}
