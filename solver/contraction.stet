@@ -3,6 +3,9 @@
 // A group is a single node, or a loop of smaller groups. Each group picks the cheapest arc that
 // enters it, and pays for it by taking that cost off all the arcs that enter it. When the picks
 // close a loop, the loop becomes a new group, which picks in its turn.
+//
+// search.stet does that, soundness.stet says what's true of its result, and this file reopens the
+// loops.
 
 part search
 part soundness
@@ -26,8 +29,11 @@ pub data Contraction {
   top: Size,
   owners: List<Size>,  // The loop that a group is a member of, or else the top.
   picks: List<Pick?>,  // Only the top has none.
-  tolls: List<i128>,  // What was left of that arc's cost.
-  rings: ProofOnly<List<List<Int>>> = proof_only([]),  // A loop's members, in order.
+  tolls: List<i128>,   // What was left of that arc's cost.
+
+  // A loop's members, each of which picked an arc from the next.
+  rings: ProofOnly<List<List<Int>>> = proof_only([]),
+
   // The outermost groups, in the order that they came to hang from the top.
   attached: ProofOnly<List<Int>> = proof_only([]),
 }

@@ -21,6 +21,7 @@ pub type Hierarchy {
   claim every item, exit in @exits {
     exit < @parents.size and is_under(@parents, @depths, item, exit)
   }
+  // An item either begins a path, or is on its parent's.
   claim @exits[@top] == @top and every item, parent in @parents {
     item == @top
       or @exits[item] == parent

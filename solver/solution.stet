@@ -43,6 +43,7 @@ pub fn Solution.of(take choices: Choices) -> Solution {
   Solution.checked(choices, contraction) else panic("the contraction didn't find a cheapest tree")
 }
 
+// The proof that no tree is cheaper rests on this check. The search's answer always passes it.
 fn Solution.checked(take choices: Choices, take contraction: Contraction) -> Solution? {
   proved require contraction.is_complete(choices)
   claim result is some(solution) and identical(solution.choices, old choices)

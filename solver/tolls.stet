@@ -2,7 +2,7 @@
 //
 // Each group charges a toll to the arcs that enter it, which is what its own pick cost. Every tree
 // has to enter every group. So if no arc costs less than its tolls, no tree costs less than all the
-// tolls together. Nothing here trusts the algorithm, so it needs no proof of its own.
+// tolls together. That argument doesn't trust the algorithm.
 
 part proofs/tolls
 
@@ -19,7 +19,7 @@ pub type Tolls {
   claim are_sound(@groups, @charges, @levels)
   claim every level in @levels { -(1 << 123) <= level <= 1 << 123 }
 
-// Returns none if the contraction's tolls wouldn't show anything.
+// Returns none if the contraction's tolls wouldn't show anything. The search's own are always fair.
 pub fn Tolls.of(contraction: Contraction) -> Tolls? {
   proved require contraction.has_fair_tolls()
   claim result is some(tolls) and tolls.are_of(contraction)
