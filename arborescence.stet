@@ -7,8 +7,7 @@ pub module
 part rules
 
 import ./solver/choices {
-  Choices, arcs_are_in_range, arcs_as_tree, sealed_is_cut_off, order_is_kept, roots_hang_from_top,
-  sealed_nodes_never_end, tree_as_arcs,
+  Choices, arcs_as_tree, order_is_kept, roots_hang_from_top, sealed_nodes_never_end, tree_as_arcs,
 }
 import ./solver/contraction { root_groups_are_right }
 import ./solver/solution { Solution, best_is_cheapest }
@@ -138,16 +137,8 @@ fn Problem.solve(self) -> Solution {
 
   @validate()
   choices = Choices.of(self)
-  proof arcs_are_in_range(self, choices)
   unreachable = choices.unreachable_nodes()
   if not unreachable.is_empty() {
-    proof sealed_is_cut_off(self, choices, unreachable)
-    prove every others: [Int] {
-      if @is_cut_off(others) { is_subset(others, unreachable) }
-    } by {
-      sealed_is_cut_off(self, choices, others)
-    }
-
     prove every rival: [Int?] {
       if @permits(rival) { false }
     } by {

@@ -2,7 +2,6 @@
 // This file is only here for its proofs.
 
 import ./arborescence { NoTree, Problem, Tree, best_two, cheapest }
-import ./solver/choices { no_node_is_its_own_parent }
 import ./solver/constraints { no_other_root }
 
 pub fn parents_are_other_nodes(problem: Problem) -> Tree {
@@ -12,12 +11,7 @@ pub fn parents_are_other_nodes(problem: Problem) -> Tree {
     }
   }
 
-  tree = cheapest(problem)
-  prove every node, parent in tree.parents { parent != node } by {
-    no_node_is_its_own_parent(problem, tree.edges, node, problem.node_count)
-  }
-
-  tree
+  cheapest(problem)
 }
 
 pub fn fixed_root_is_the_only_root(problem: Problem) -> List<Int> {

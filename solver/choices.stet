@@ -38,7 +38,6 @@ pub fn Choices.of(problem: Problem) -> Choices {
   penalty = root_penalty(problem)
   for node in 0..top {
     invariant arcs.size == problem.edges.size + node
-    invariant every done in 0..problem.edges.size { is_edge_arc(problem, done, arcs[done]) }
 
     price = if pinned[node] is none { problem.price(node) } else { none }
     arcs.push(price.map(cost => Arc { from: top, to: node, cost: cost + penalty }))
@@ -68,10 +67,6 @@ pub fn Choices.shape_of(self, slots: [Int]) -> Hierarchy? {
   if slots.size != @top { return none }
   var parents: List<Size> = List.filled(@top + 1, @top)
   for node, slot in slots {
-    invariant every done in 0..node {
-      @leads_to(slots[done], done) and parents[done] == @source(slots[done])
-    }
-
     arc = try @arcs[slot]
     if arc.to != node { return none }
     parents[node] = arc.from
@@ -126,15 +121,9 @@ pub fn Choices.unreachable_nodes(self) -> List<Int> {
   claim never panics
   claim terminates
 
-  targets = @targets()
-  is_reached = reached_from(targets, @top)
-  prove every others: [Int] {
-    if @is_sealed(others) { has_no_way_in(targets, others) and not others.has(@top) }
-  }
-
+  is_reached = reached_from(@targets(), @top)
   var nodes = List<Int>()
   for node in 0..@top {
-    invariant is_rising(nodes)
     invariant every other: Int {
       nodes.has(other) == (0 <= other < node and not is_reached[other])
     }

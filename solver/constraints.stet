@@ -71,7 +71,6 @@ fn find_cycle(problem: Problem, pinned: [Int?]) -> List<Int>? {
 
   var is_seen = List.filled(pinned.size, false), walk = List<Int>()
   for start in 0..pinned.size {
-    invariant is_seen.size == pinned.size
     invariant every node in 0..start { is_seen[node] or pinned[node] is none }
     invariant every cycle: [Int] {
       if problem.is_required_cycle(cycle) { is_unseen(problem, is_seen, cycle) }
@@ -81,7 +80,6 @@ fn find_cycle(problem: Problem, pinned: [Int?]) -> List<Int>? {
     var node: Size = start
     walk.clear()
     while not is_seen[node] and pinned[node] is some(edge) {
-      invariant is_seen.size == pinned.size and node < pinned.size
       invariant is_walk(problem, walk, node) and (node == start or is_seen[start])
       invariant every other, was in was_seen {
         is_seen[other] == (was or leads_to_any(problem, walk, other))

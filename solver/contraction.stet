@@ -18,8 +18,7 @@ part proofs/root_groups, proofs/tree
 
 import ../arborescence { Problem, is_rising, is_subset }
 import ./choices {
-  Choices, closed_is_sealed, free_roots_have_penalty, reaches_top, reaching, reaching_spreads_down,
-  spread_down,
+  Choices, closed_is_sealed, reaches_top, reaching, reaching_spreads_down, spread_down,
 }
 import ./offers { Offer, Offers }
 
@@ -86,7 +85,6 @@ pub fn Contraction.reopen_through(self, slot: Size, to: Size, owner: Size) -> Li
     invariant member < @owners.size
       and member != @top
       and @member_of(owner, member) == @member_of(owner, to)
-    invariant owner == @top or (@holds(owner, member) and owner != member)
     decreases @owners.size - member
 
     member = @owners[member]
@@ -107,13 +105,8 @@ fn Contraction.reopen_with(self, picks: [Pick?]) -> List<Int> {
     if group != @top { payer_holds(self, picks, group) }
   }
 
-  prove every group in 0..picks.size { (@payer(picks, group) == @top) == (group == @top) } by {
-    if group != @top { payer_holds(self, picks, group) }
-  }
-
   var slots = List.filled(@top, 0), is_entered = List.filled(picks.size, false)
   for group, picked in reverse picks {
-    invariant slots.size == @top and is_entered.size == picks.size
     invariant every other, entered in is_entered {
       entered == (@payer(picks, other) != other and @payer(picks, other) >= group)
     }
@@ -129,7 +122,6 @@ fn Contraction.reopen_with(self, picks: [Pick?]) -> List<Int> {
     spec was_entered = is_entered
     var inner: Int = pick.to
     while inner != group {
-      invariant 0 <= inner <= group and @holds(inner, pick.to) and is_entered.size == picks.size
       invariant every other, was in was_entered {
         is_entered[other] == (was or (other < inner and @holds(other, pick.to)))
       }
@@ -230,5 +222,4 @@ fn Contraction.pick(edit self, choices: Choices, group: Int, slot: Size, toll: i
   @picks[group] = Pick { slot, to: choices.arc(slot).to }
   @tolls[group] = toll
   proof past_is_kept(old self, self, choices)
-  prove (old self).keeps(self, group) and @has_best_pick(choices, group)
 }

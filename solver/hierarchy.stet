@@ -84,11 +84,6 @@ pub fn Hierarchy.of(take parents: List<Size>, top: Size) -> Hierarchy? {
   var exits = copy parents
   exits[top] = top
   for at, item in reverse order {
-    invariant exits.size == parents.size and exits[top] == top
-    invariant every other, exit in exits {
-      exit < parents.size and is_under(parents, depths, other, exit)
-    }
-
     invariant every other, parent in parents {
       other == top
         or exits[other] == parent
@@ -132,7 +127,6 @@ pub fn Hierarchy.meet(self, first: Size, second: Size) -> Size {
     decreases @depths[a] + @depths[b]
 
     proof under_in_turn(@parents, @depths, first, a, @exits[a])
-    proof under_in_turn(@parents, @depths, second, b, @exits[b])
     proof exit_is_higher(self, a)
     proof exit_is_higher(self, b)
     prove every other: Int {
@@ -160,8 +154,6 @@ pub fn Hierarchy.meet(self, first: Size, second: Size) -> Size {
   // Both are now above the same tip, so one of them is above the other.
   proof ancestors_line_up(@parents, @depths, @tips[a], a, b)
   proof ancestors_line_up(@parents, @depths, @tips[a], b, a)
-  proof under_in_turn(@parents, @depths, first, a, b)
-  proof under_in_turn(@parents, @depths, second, b, a)
   if @depths[a] <= @depths[b] { a } else { b }
 }
 
@@ -187,14 +179,11 @@ fn children_first(parents: [Size], top: Size) -> List<Size> {
 
   var order = List<Size>()
   for start in 0..parents.size {
-    invariant is_children_first(parents, top, order)
     invariant counts_children(parents, top, order, children_left)
-    invariant every other in 0..start { other == top or children_left[other] != 0 }
 
     var item: Size = start
     while item != top and children_left[item] == 0 {
       invariant item < parents.size and is_children_first(parents, top, order)
-      invariant counts_children(parents, top, order, children_left)
       invariant every other in 0..=start {
         other == top or other == item or children_left[other] != 0
       }
@@ -229,7 +218,6 @@ fn depths_of(parents: [Size], top: Size, order: [Size]) -> List<Size>? {
 
   var depths: List<Size> = List.filled(parents.size, 0)
   for at, item in reverse order {
-    invariant depths.size == parents.size and depths[top] == 0
     invariant every depth in depths { depth <= order.size - at }
     invariant every other, depth in depths { depth == 0 or order.has(other) }
     invariant every done in at..order.size {

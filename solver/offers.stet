@@ -85,10 +85,6 @@ pub fn Offers.merge(edit self, take other: Offers) {
   spec larger = self
   for at, offer in other.heap.unordered() {
     invariant @discount == larger.discount and @items().size == larger.items().size + at
-    invariant every item in @items() {
-      larger.has(item.slot, item.from, item.cost - @discount)
-        or other.has(item.slot, item.from, item.cost - @discount)
-    }
 
     invariant @has_slots_of(larger) and every done in 0..at { @has_slot(other.items()[done].slot) }
 

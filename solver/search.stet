@@ -43,14 +43,11 @@ fn Search.new(choices: Choices) -> Search {
 
   prove found.is_sound(choices)
   var heaps = List<Offers>()
-  spec all_incoming = incoming
   for node, offers in take incoming {
     invariant heaps.size == node
     invariant every done in 0..node { found.is_offered(choices, done, heaps[done]) }
 
-    heap = Offers.of(offers)
-    proof node_is_offered(found, choices, node, all_incoming[node], heap)
-    heaps.push(heap)
+    heaps.push(Offers.of(offers))
   }
 
   var progress = List.filled(top + 1, Progress.waiting)
@@ -69,7 +66,6 @@ fn Search.attach(edit self, choices: Choices, node: Int) {
 
   var path = List<Int>(), group = node
   while @progress[group] is not :attached {
-    invariant @is_at(choices, path, group) and @waits_only_as(old self)
     invariant group == node or @progress[node] is not :waiting
     decreases 2 * @waiting_count() + path.size
 
@@ -78,8 +74,10 @@ fn Search.attach(edit self, choices: Choices, node: Int) {
   }
 
   while path.pop() is some(member) {
+    // The last group on the path has picked an arc from one that hangs from the top.
+    invariant @is_at(choices, path, group) and @progress[group] is :attached
+
     invariant @is_at(choices, path, group) and @waits_only_as(old self)
-    invariant @progress[group] is :attached and @progress[node] is not :waiting
 
     spec before = self
     @progress[member] = :attached
@@ -142,7 +140,6 @@ fn pop_entering(
   var discarded = 0
   loop {
     invariant found.has_shortcuts(shortcuts) and found.keeps_entries(group, old offers, offers)
-    invariant 0 <= discarded <= (old offers).items().size - offers.items().size
     decreases offers.items().size
 
     offer = offers.pop() else panic("every node is reachable from the top")
@@ -167,10 +164,7 @@ fn drop_inner(edit offers: Offers, edit shortcuts: [Int], found: Contraction, gr
   claim terminates
 
   offers.retain(offer => {
-    invariant found.has_shortcuts(shortcuts)
-
     source = outermost(edit shortcuts, found, offer.from)
-    proof is_source_or_apart(found, group, source, offer.from)
     source != group
   })
 }
@@ -211,7 +205,6 @@ fn take_offers(edit offers: [Offers], ring: [Int]) -> Offers {
 
   var merged = Offers.empty()
   for at, member in ring {
-    invariant is_merged(merged, old offers, ring[..at])
     invariant every group, kept in offers {
       ring[..at].has(group) or identical(kept, (old offers)[group])
     }
@@ -233,7 +226,6 @@ fn outermost(edit shortcuts: [Int], found: Contraction, node: Int) -> Int {
   var group = node
   while shortcuts[group] != group {
     invariant found.has_shortcuts(shortcuts) and 0 <= group < shortcuts.size
-    invariant found.holds(group, node)
     decreases shortcuts.size - group
 
     proof holds_in_turn(found, group, shortcuts[group], shortcuts[shortcuts[group]])

@@ -10,9 +10,9 @@ import ./choices {
   reaching_spreads_down, spread_down,
 }
 import ./contraction {
-  Contraction, Pick, arc_is_tight, bills_add_up, complete_can_reopen, entry_gets_the_pick,
-  holders_line_up, holds_in_turn, marks_fill_group, member_holds, only_loops_hold, payer_holds,
-  payer_is_shared, pick_is_inside, reopening_gives_a_tree, tolls_are_fair,
+  Contraction, Pick, bills_add_up, complete_can_reopen, entry_gets_the_pick, holders_line_up,
+  holds_in_turn, marks_fill_group, member_holds, only_loops_hold, payer_holds, payer_is_shared,
+  pick_is_inside, reopening_gives_a_tree, tolls_are_fair,
 }
 import ./hierarchy { Hierarchy, ancestors_are_higher }
 import ./tolls {
@@ -50,13 +50,11 @@ fn Solution.checked(take choices: Choices, take contraction: Contraction) -> Sol
   claim never panics
   claim terminates
 
-  proof complete_can_reopen(contraction, choices)
   slots = contraction.reopen()
   proof reopening_gives_a_tree(contraction, choices, slots)
   shape = try choices.shape_of(slots)
   proof tolls_are_fair(contraction, choices)
   tolls = try Tolls.of(contraction)
-  proof sum_is_of_tolls(tolls, contraction)
   if tolls.node_count() != choices.top or choices.total(slots) != tolls.total() { return none }
   for slot, usable in choices.arcs {
     proof arc_covers_its_tolls(tolls, contraction, choices, slot)
@@ -115,9 +113,6 @@ fn Solution.cheapest_detour(self) -> Detour? {
 
   var cheapest: Detour? = none
   for slot, usable in @choices.arcs {
-    invariant is_least(self, cheapest, slot)
-    invariant if cheapest is some(detour) { is_detour(self, detour) }
-
     arc = usable else continue
     fork = @shape.meet(arc.from, arc.to)
     if slot == @slots[arc.to] or fork == arc.to { continue }

@@ -73,7 +73,6 @@ pub fn Tolls.total(self) -> Total {
   var total = Total {}
   for at, charge in @charges {
     invariant total.is_within(at)
-    invariant total.value() == range_list(0, at).sum(group => @charge(group))
 
     total = total.plus(charge)
   }

@@ -83,10 +83,6 @@ pub proof fn reaching_spreads_down(sources: [Int]) {
   claim spread_down(sources, reaching(sources))
 
   steps_run_out(sources, sources.size)
-  prove is_enough(sources, sources.size, sources.size)
-  prove every node, source in sources {
-    reaches_top(sources, node, sources.size + 1) == reaches_top(sources, source, sources.size)
-  }
 }
 
 // Whether following `sources` from any node ends at the top, which the falling ranks show.

@@ -16,16 +16,6 @@ spec fn is_unseen(problem: Problem, is_seen: [Bool], edges: [Int]) -> Bool {
   every edge in edges { is_seen.get(problem.target(edge)) == false }
 }
 
-proof fn cycle_is_closed(problem: Problem, cycle: [Int], edge: Int) {
-  require problem.is_required_cycle(cycle), cycle.has(edge)
-  claim leads_to_any(problem, cycle, problem.source(edge))
-
-  if cycle.find(edge) is some(at) {
-    prove problem.source(edge)
-      == problem.target(cycle[if at + 1 < cycle.size { at + 1 } else { 0 }])
-  }
-}
-
 proof fn walk_stays_on_cycle(
   problem: Problem,
   pinned: [Int?],
@@ -40,7 +30,6 @@ proof fn walk_stays_on_cycle(
   decreases walk.size - at
   claim leads_to_any(problem, cycle, end)
 
-  cycle_is_closed(problem, cycle, walk[at])
   if at + 1 < walk.size {
     walk_stays_on_cycle(problem, pinned, cycle, walk, end, at + 1)
   }
@@ -76,7 +65,6 @@ proof fn cycle_never_ends(problem: Problem, cycle: [Int], edges: [Int?], node: I
   claim not problem.ends_at_root(edges, node, limit)
 
   if limit > 0 and edges[node] is some(edge) {
-    cycle_is_closed(problem, cycle, edge)
     cycle_never_ends(problem, cycle, edges, problem.edges[edge].from, limit - 1)
   }
 }

@@ -25,8 +25,6 @@ proof fn way_in_is_an_ancestor(solution: Solution, group: Int, node: Int) {
     range_list(0, c.top + 1).map(other => solution.shape.holds(solution.way_into(group), other))
   only_loops_hold(c, group, node)
   complete_can_reopen(c, solution.choices)
-  payer_holds(c, c.picks, group)
-  prove spread_down(solution.choices.sources(solution.slots), marks)
   marks_fill_group(c, solution.choices, c.picks, solution.slots, marks, group)
 }
 
@@ -42,11 +40,9 @@ proof fn way_out_is_the_way_in(solution: Solution, group: Int, node: Int, ancest
 
   if node != solution.way_into(group) {
     payer = c.payer(c.picks, node)
-    only_loops_hold(c, group, node)
     complete_can_reopen(c, solution.choices)
     payer_holds(c, c.picks, node)
     if payer >= group {
-      holders_line_up(c, node, group, payer)
       payer_is_shared(c, c.picks, payer, group)
     } else {
       holders_line_up(c, node, payer, group)
@@ -76,18 +72,11 @@ proof fn member_is_free(solution: Solution, from: Size, to: Size, fork: Size) {
   entry = solution.way_into(member)
   ends_are_apart(solution.tolls, c, fork, to)
   member_holds(c, owner, to)
-  only_loops_hold(c, member, to)
-  complete_can_reopen(c, solution.choices)
   payer_holds(c, c.picks, member)
-  way_in_is_an_ancestor(solution, member, to)
   way_out_is_the_way_in(solution, member, to, fork)
   ancestors_are_higher(shape.parents, shape.depths, entry, fork)
   ancestors_are_higher(shape.parents, shape.depths, fork, entry)
-  prove not shape.holds(entry, fork)
-  if owner != c.top {
-    only_loops_hold(c, owner, fork)
-    way_in_is_an_ancestor(solution, owner, fork)
-  }
+  if owner != c.top { way_in_is_an_ancestor(solution, owner, fork) }
 }
 
 // Changing a group's pick makes no difference to who pays for it, or for any group outside it.
@@ -156,7 +145,6 @@ proof fn detour_gives_a_tree(solution: Solution, detour: Detour, arc: Arc, slots
         == c.bill(picks, node) + if node == arc.to { detour.extra_cost } else { 0 }
   } by {
     payer_holds(c, picks, node)
-    if node != arc.to { arc_is_tight(c, choices, picks, slots, node) }
   }
 
   bills_add_up(c, picks)
@@ -170,7 +158,6 @@ proof fn detour_gives_a_tree(solution: Solution, detour: Detour, arc: Arc, slots
 
   prove every node, best in solution.slots { slots[node] == best or c.holds(member, node) } by {
     payer_is_kept(c, picks, member, node)
-    payer_holds(c, c.picks, node)
   }
 
   // The arc's start still comes to the top, so the member's nodes do, and so all the others do.
@@ -178,6 +165,8 @@ proof fn detour_gives_a_tree(solution: Solution, detour: Detour, arc: Arc, slots
   reaching_spreads_down(choices.sources(slots))
   marks_follow_best_tree(solution, slots, marks, member, arc.from)
   marks_fill_group(c, choices, picks, slots, marks, member)
+
+  // With the member's nodes marked, every other node's way to the top is as it was.
   prove every node in 0..c.top { reaches_top(choices.sources(slots), node, c.top) } by {
     marks_follow_best_tree(solution, slots, marks, member, node)
   }

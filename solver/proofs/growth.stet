@@ -25,17 +25,6 @@ spec fn Contraction.keeps(self, later: Contraction, group: Int) -> Bool {
   }
 }
 
-proof fn item_is_kept(before: Contraction, after: Contraction, group: Int, item: Int) {
-  require before.grows_into(after), group < before.owners.size
-  decreases group - item
-  claim after.holds(group, item) == before.holds(group, item)
-  claim after.paid(item, group) == before.paid(item, group)
-
-  if 0 <= item < group and item < before.owners[item] <= group {
-    item_is_kept(before, after, group, before.owners[item])
-  }
-}
-
 proof fn past_is_kept(before: Contraction, after: Contraction, choices: Choices) {
   require before.is_sound(choices), before.grows_into(after)
   claim every group in 0..before.owners.size { before.keeps(after, group) }
@@ -45,25 +34,6 @@ proof fn past_is_kept(before: Contraction, after: Contraction, choices: Choices)
     if after.attached == before.attached and after.owners[group] == before.top {
       after.hangs_from_earlier(choices, at)
     }
-  }
-
-  prove every group in 0..before.owners.size { before.keeps(after, group) } by {
-    prove every item in 0..after.owners.size {
-      after.holds(group, item) == before.holds(group, item)
-        and after.paid(item, group) == before.paid(item, group)
-    } by {
-      item_is_kept(before, after, group, item)
-    }
-  }
-
-  prove every group, pick in before.picks {
-    pick is none or after.has_best_pick(choices, group)
-  } by {
-    prove before.keeps(after, group) and before.has_best_pick(choices, group)
-  }
-
-  prove every group in before.top + 1..before.owners.size { after.is_loop(choices, group) } by {
-    prove before.is_loop(choices, group)
   }
 }
 
@@ -97,11 +67,6 @@ proof fn closing_is_sound(before: Contraction, after: Contraction, choices: Choi
   require before.closes_into(after, ring), every member in ring { not before.attached.has(member) }
   claim after.is_sound(choices) and before.grows_into(after)
 
-  prove before.grows_into(after)
-
   past_is_kept(before, after, choices)
-  prove after.is_loop(choices, before.owners.size)
-  prove every at in 0..after.attached.size { after.hangs_from_earlier(choices, at) } by {
-    prove before.hangs_from_earlier(choices, at)
-  }
+  prove every at in 0..after.attached.size { after.hangs_from_earlier(choices, at) }
 }

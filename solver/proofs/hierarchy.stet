@@ -105,7 +105,6 @@ proof fn item_can_go(parents: [Size], top: Size, order: [Size], counts: [Int], i
     )
   }
 
-  prove children_left_of(parents, top, order + [item], parents[item]) >= 0
   prove children_left_of(parents, top, order, parents[item]) > 0
   pigeonhole_in_range(order + [item, top], other => other, 0, parents.size)
 }

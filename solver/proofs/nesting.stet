@@ -52,8 +52,6 @@ pub proof fn siblings_are_apart(c: Contraction, a: Int, b: Int, item: Int) {
   require c.is_nested(), 0 <= a < c.owners.size, 0 <= b < c.owners.size
   require c.owners[a] == c.owners[b], c.holds(a, item), c.holds(b, item)
   claim a == b
-
-  holders_line_up(c, item, min(a, b), max(a, b))
 }
 
 pub proof fn owner_holds(c: Contraction, member: Int, item: Int) {
@@ -61,8 +59,6 @@ pub proof fn owner_holds(c: Contraction, member: Int, item: Int) {
   require c.holds(member, item)
   claim c.holds(c.owners[member], item)
   claim c.paid(item, c.owners[member]) == c.paid(item, member) + c.tolls[member]
-
-  holds_in_turn(c, item, member, c.owners[member])
 }
 
 // A member's pick comes from another member of its loop.
@@ -72,11 +68,9 @@ pub proof fn pick_is_inside(c: Contraction, choices: Choices, member: Int) {
   claim c.origin(choices, member) < c.top
 
   owner = c.owners[member]
-  prove c.is_loop(choices, owner)
   ring = c.rings[owner]
   if ring.find(member) is some(at) {
     owner_holds(c, ring[next_in(ring, at)], c.origin(choices, member))
-    only_loops_hold(c, owner, c.origin(choices, member))
   }
 }
 
@@ -134,14 +128,12 @@ pub proof fn payments_are_bounded(c: Contraction, choices: Choices, group: Int, 
   claim -(1 << 122) <= c.paid(node, group) <= 1 << 122
   claim -(1 << 122) <= c.paid(node, group) + c.tolls[group] <= 1 << 122
 
-  only_loops_hold(c, group, node)
   if group != node {
     member_holds(c, group, node)
     payments_are_bounded(c, choices, c.member_of(group, node), node)
   }
 
   if c.picks[group] is not none {
-    prove c.has_best_pick(choices, group)
     payments_are_close(c, choices, group, node, c.entry(group))
     payments_are_close(c, choices, group, c.entry(group), node)
   }
@@ -177,27 +169,21 @@ pub proof fn tolls_are_fair(c: Contraction, choices: Choices) {
   require c.is_complete(choices)
   claim c.has_fair_tolls()
 
-  complete_can_reopen(c, choices)
-
   // A loop's pick also enters one of its members, which paid no more than was left of it.
   prove every group in c.top + 1..c.owners.size {
     c.toll(group) >= 0 and any owner in c.owners { owner == group }
   } by {
     member = c.member_of(group, c.entry(group))
-    prove c.has_best_pick(choices, group)
     member_holds(c, group, c.entry(group))
     if c.holds(member, c.origin(choices, group)) {
       owner_holds(c, member, c.origin(choices, group))
     }
-
-    prove c.is_entered_by(choices, member, c.slot(group)) and c.has_best_pick(choices, member)
   }
 
   prove every group in 0..c.owners.size { -(1 << 123) <= c.level(group) <= 1 << 123 } by {
     if group != c.top {
       node = c.entry(group)
       outermost_holds(c, choices, node)
-      levels_differ_by_paid(c, node, group)
       levels_differ_by_paid(c, node, c.outermost(node))
       payments_are_bounded(c, choices, group, node)
       payments_are_bounded(c, choices, c.outermost(node), node)

@@ -50,20 +50,6 @@ spec fn are_offers_to(choices: Choices, node: Int, offers: [Offer], count: Int) 
     }
 }
 
-proof fn node_is_offered(c: Contraction, choices: Choices, node: Int, list: [Offer], heap: Offers) {
-  require c.is_sound(choices), 0 <= node <= c.top, c.owners[node] == c.top, c.picks[node] is none
-  require are_offers_to(choices, node, list, choices.arcs.size), heap.discount == 0
-  require every offer in heap.items() { list.has(offer) }
-  require every offer in list { heap.items().has(offer) }
-  claim c.is_offered(choices, node, heap)
-
-  prove every item in 0..c.top { item == node or not c.holds(node, item) } by {
-    only_loops_hold(c, node, item)
-  }
-
-  prove c.holds(node, node) and c.paid(node, node) == 0
-}
-
 proof fn offers_are_bounded(c: Contraction, choices: Choices, group: Int, offers: Offers) {
   require c.is_sound(choices), c.is_offered(choices, group, offers)
   claim offers.is_bounded() and every offer in offers.items() { offer.from <= c.top }
@@ -84,11 +70,7 @@ pub proof fn group_has_a_node(c: Contraction, choices: Choices, group: Int) {
   require c.is_sound(choices), 0 <= group < c.owners.size, group != c.top
   claim 0 <= c.node_in(group) < c.top and c.holds(group, c.node_in(group))
 
-  if group > c.top {
-    prove c.is_loop(choices, group)
-    pick_is_inside(c, choices, c.rings[group][0])
-    owner_holds(c, c.rings[group][0], c.node_in(group))
-  }
+  if group > c.top { owner_holds(c, c.rings[group][0], c.node_in(group)) }
 }
 
 // If no arc entered a group, its nodes would be unreachable.
@@ -136,8 +118,6 @@ proof fn is_source_or_apart(c: Contraction, group: Int, source: Int, node: Int) 
   require c.is_nested(), c.owners.get(group) == c.top, c.owners.get(source) == c.top
   require c.holds(source, node)
   claim c.holds(group, node) == (source == group)
-
-  if c.holds(group, node) { siblings_are_apart(c, group, source, node) }
 }
 
 proof fn offer_is_best(
@@ -155,8 +135,6 @@ proof fn offer_is_best(
   claim every other in 0..choices.arcs.size {
     if c.is_entered_by(choices, group, other) { least.cost <= c.cost_left(choices, group, other) }
   }
-
-  prove c.is_offer(choices, group, least.slot, least.from, least.cost)
 }
 
 // Once a group has picked, its other offers are cheaper by its toll.
@@ -179,9 +157,9 @@ proof fn rest_is_offered(
   require discounted.discount == rest.discount + after.toll(group)
   claim after.is_offered(choices, group, discounted)
 
-  past_is_kept(before, after, choices)
   prove before.keeps(after, group) and before.is_payment(group, offers.discount)
   prove after.is_payment(group, discounted.discount)
+
   if range_list(0, after.top).first_where(
     node => after.holds(group, node)
       and discounted.discount == after.paid(node, group) + after.toll(group)
@@ -237,9 +215,7 @@ proof fn loop_is_offered(
 
   owner = before.owners.size
   past_is_kept(before, after, choices)
-  prove every member in ring { after.is_offered(choices, member, offers[member]) } by {
-    offers_are_kept(before, after, choices, member, offers[member])
-  }
+  prove every member in ring { after.is_offered(choices, member, offers[member]) }
 
   prove every member in ring {
     every node in 0..after.top {
@@ -260,7 +236,6 @@ proof fn loop_is_offered(
       member_holds(after, owner, arc.to)
       pick_is_inside(after, choices, member)
       prove ring.has(member) and after.is_entered_by(choices, member, slot)
-      prove offers[member].has_slot(slot)
     }
   }
 }

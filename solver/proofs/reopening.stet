@@ -56,12 +56,7 @@ pub proof fn payer_holds(c: Contraction, picks: [Pick?], group: Int) {
   claim 0 <= c.arrival(picks, group) < c.top
   claim group > c.top or c.arrival(picks, group) == group
 
-  if c.owners[group] != c.top {
-    payer_holds(c, picks, c.owners[group])
-    holds_in_turn(c, group, c.owners[group], c.payer(picks, c.owners[group]))
-  }
-
-  only_loops_hold(c, group, c.arrival(picks, group))
+  if c.owners[group] != c.top { payer_holds(c, picks, c.owners[group]) }
 }
 
 // The arc that enters a group also enters each group on the way down to its node.
@@ -94,8 +89,6 @@ proof fn payer_pays_for(c: Contraction, picks: [Pick?], payer: Int) {
 
   claim every group in 0..c.top {
     group == entry_in(picks, payer) or not c.holds(group, entry_in(picks, payer))
-  } by {
-    only_loops_hold(c, group, entry_in(picks, payer))
   }
 }
 
@@ -104,10 +97,5 @@ proof fn owner_is_next(c: Contraction, node: Int, inner: Int, outer: Int) {
   require c.is_nested(), c.holds(inner, node), c.holds(outer, node), 0 <= inner < outer
   claim inner < c.owners.size and inner < c.owners[inner] <= outer
   claim c.holds(c.owners[inner], node)
-  claim every group in inner + 1..c.owners[inner] { not c.holds(group, node) } by {
-    holders_line_up(c, node, inner, group)
-  }
-
-  holders_line_up(c, node, inner, outer)
-  owner_holds(c, inner, node)
+  claim every group in inner + 1..c.owners[inner] { not c.holds(group, node) }
 }

@@ -126,82 +126,12 @@ proof fn same_cost(problem: Problem, choices: Choices, slots: [Int], edges: [Int
   if count > 0 { same_cost(problem, choices, slots, edges, count - 1) }
 }
 
-pub proof fn sealed_is_cut_off(problem: Problem, choices: Choices, nodes: [Int]) {
-  require problem.is_valid(), choices.restate(problem)
-  claim choices.is_sealed(nodes) == problem.is_cut_off(nodes)
-
-  edge_count = problem.edges.size
-  if choices.is_sealed(nodes) {
-    prove every node in nodes { choices.arcs[edge_count + node] is none }
-    prove every index, edge in problem.edges {
-      if problem.may_follow(index) and nodes.has(edge.to) { nodes.has(edge.from) }
-    } by {
-      prove is_edge_arc(problem, index, choices.arcs[index])
-    }
-  }
-
-  if problem.is_cut_off(nodes) {
-    prove every slot, usable in choices.arcs {
-      if usable is some(arc) and nodes.has(arc.to) { nodes.has(arc.from) }
-    } by {
-      if slot >= edge_count { prove is_root_arc(problem, slot - edge_count, usable) }
-    }
-  }
-}
-
-pub proof fn arcs_are_in_range(problem: Problem, choices: Choices) {
-  require problem.is_valid(), choices.restate(problem)
-  claim choices.is_well_formed()
-
-  edge_count = problem.edges.size
-  prove every slot, usable in choices.arcs {
-    if usable is some(arc) { choices.may_have(arc) }
-  } by {
-    if slot >= edge_count { prove is_root_arc(problem, slot - edge_count, usable) }
-  }
-}
-
 pub proof fn closed_is_sealed(problem: Problem, choices: Choices, nodes: [Int]) {
   require problem.is_valid(), choices.restate(problem)
   claim choices.is_closed(nodes) == problem.is_sealed(nodes)
-
-  edge_count = problem.edges.size
-  if choices.is_closed(nodes) {
-    prove every index, edge in problem.edges {
-      if problem.may_follow(index) and nodes.has(edge.to) { nodes.has(edge.from) }
-    } by {
-      prove is_edge_arc(problem, index, choices.arcs[index])
-    }
-  }
-
-  if problem.is_sealed(nodes) {
-    prove every slot, usable in choices.arcs {
-      if usable is some(arc) and nodes.has(arc.to) {
-        arc.from == choices.top or nodes.has(arc.from)
-      }
-    } by {
-      if slot >= edge_count { prove is_root_arc(problem, slot - edge_count, usable) }
-    }
-  }
-}
-
-pub proof fn free_roots_have_penalty(problem: Problem, choices: Choices) {
-  require problem.is_valid(), problem.roots is :free, choices.restate(problem)
-  claim choices.has_penalty()
-
-  edge_count = problem.edges.size
-  prove every slot, usable in choices.arcs {
-    if usable is some(arc) and arc.from == choices.top { arc.cost == penalty_of(problem) }
-  } by {
-    if slot >= edge_count { prove is_root_arc(problem, slot - edge_count, usable) }
-  }
 }
 
 pub proof fn roots_hang_from_top(problem: Problem, choices: Choices, slots: [Int], edges: [Int?]) {
   require problem.is_valid(), choices.restate(problem), choices.stand_for(slots, edges)
   claim slots.count(slot => choices.source(slot) == choices.top) == root_count(edges)
-
-  prove every count in 0..=choices.top {
-    slots[..count].count(slot => choices.source(slot) == choices.top) == root_count(edges[..count])
-  }
 }

@@ -49,7 +49,6 @@ proof fn outermost_holds(c: Contraction, choices: Choices, node: Int) {
   }
 
   member_holds(c, c.top, node)
-  only_loops_hold(c, group, node)
 }
 
 // The penalty is more than two nodes' payments can differ by, so any edge would have been cheaper.
@@ -74,14 +73,7 @@ proof fn group_is_whole(c: Contraction, choices: Choices, nodes: [Int], group: I
   claim c.lies_in(group, nodes)
 
   only_loops_hold(c, group, node)
-  if group < c.top {
-    prove c.lies_in(group, nodes) by {
-      prove every other in 0..c.top { other == group or not c.holds(group, other) } by {
-        only_loops_hold(c, group, other)
-      }
-    }
-  } else {
-    prove c.is_loop(choices, group)
+  if group > c.top {
     ring = c.rings[group]
     member_holds(c, group, node)
     group_is_whole(c, choices, nodes, c.member_of(group, node), node)
@@ -116,8 +108,6 @@ proof fn ring_is_whole(
   claim c.lies_in(ring[end], nodes)
 
   if start != end {
-    prove c.is_loop(choices, group)
-    pick_is_inside(c, choices, ring[start])
     group_is_whole(c, choices, nodes, ring[next_in(ring, start)], c.origin(choices, ring[start]))
     ring_is_whole(c, choices, nodes, group, next_in(ring, start), end)
   }
@@ -134,7 +124,6 @@ proof fn closed_set_has_a_root(c: Contraction, choices: Choices, nodes: [Int], a
   origin = c.origin(choices, group)
   prove c.hangs_from_earlier(choices, at) and c.has_best_pick(choices, group)
   outermost_holds(c, choices, node)
-  siblings_are_apart(c, group, c.outermost(node), node)
   group_is_whole(c, choices, nodes, group, node)
   if origin != c.top
       and range_list(0, at).first_where(other => c.holds(c.attached[other], origin))
@@ -165,7 +154,6 @@ proof fn root_group_is_smallest(problem: Problem, c: Contraction, choices: Choic
 
   holder = c.outermost(group[0])
   outermost_holds(c, choices, group[0])
-  free_roots_have_penalty(problem, choices)
   prove every node in 0..c.top { group.has(node) == c.holds(holder, node) }
   prove every slot in 0..choices.arcs.size {
     if c.is_entered_by(choices, holder, slot) { choices.source(slot) == c.top }
@@ -173,14 +161,12 @@ proof fn root_group_is_smallest(problem: Problem, c: Contraction, choices: Choic
     no_edge_enters(c, choices, holder, slot)
   }
 
-  prove choices.is_closed(group)
   closed_is_sealed(problem, choices, group)
   prove every others: [Int] {
     if problem.is_sealed(others) and any node in others { group.has(node) } {
       is_subset(group, others)
     }
   } by {
-    closed_is_sealed(problem, choices, others)
     if others.first_where(node => group.has(node)) is some(node) {
       root_group_is_whole(c, choices, group, others, node)
     }
@@ -194,8 +180,6 @@ proof fn root_is_an_entry(c: Contraction, choices: Choices, slots: [Int], node: 
   claim c.is_in_root_group(choices, node) and c.entry(c.outermost(node)) == node
 
   payer = c.payer(c.picks, node)
-  complete_can_reopen(c, choices)
-  payer_holds(c, c.picks, node)
   outermost_holds(c, choices, node)
   if c.owners[payer] != c.top { pick_is_inside(c, choices, payer) }
   siblings_are_apart(c, payer, c.outermost(node), node)

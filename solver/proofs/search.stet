@@ -76,7 +76,6 @@ proof fn picking_is_sound(
   claim after.is_at(choices, path + [group], source)
 
   past_is_kept(before.found, after.found, choices)
-  prove after.found.has_shortcuts(after.shortcuts)
   prove every other, owner in after.found.owners {
     if owner == after.found.top and after.progress[other] is not :attached and other != group {
       after.found.is_offered(choices, other, after.offers[other])
@@ -86,7 +85,6 @@ proof fn picking_is_sound(
   }
 
   prove after.is_sound(choices)
-  prove after.found.is_chain(choices, path + [group], source)
 }
 
 proof fn ring_can_close(search: Search, choices: Choices, path: [Int], start: Int) {
@@ -96,11 +94,6 @@ proof fn ring_can_close(search: Search, choices: Choices, path: [Int], start: In
     not search.found.attached.has(member)
       and search.found.is_offered(choices, member, search.offers[member])
       and search.offers[member].is_bounded()
-  }
-
-  prove search.found.has_best_pick(choices, path[start])
-  prove every member in path {
-    search.found.is_offered(choices, member, search.offers[member])
   }
 
   prove every member in path { search.offers[member].is_bounded() } by {
@@ -145,7 +138,6 @@ proof fn contracting_is_sound(
     offers_are_kept(before.found, after.found, choices, group, before.offers[group])
   }
 
-  prove after.is_sound(choices)
   prove every group in path[..start] { not ring.has(group) }
   if start > 0 {
     owner_holds(after.found, path[start], after.found.origin(choices, path[start - 1]))
@@ -176,24 +168,15 @@ proof fn attaching_is_sound(
 
   past_is_kept(before.found, after.found, choices)
   origin = before.found.origin(choices, member)
-  prove before.found.holds(next, origin)
   only_loops_hold(before.found, next, origin)
-  prove every at in 0..after.found.attached.size {
-    after.found.hangs_from_earlier(choices, at)
-  } by {
-    prove at == before.found.attached.size or before.found.hangs_from_earlier(choices, at)
-  }
+  prove every at in 0..after.found.attached.size { after.found.hangs_from_earlier(choices, at) }
 
-  prove after.found.is_sound(choices)
   prove after.found.has_shortcuts(after.shortcuts)
   prove every group, owner in after.found.owners {
     if owner == after.found.top and after.progress[group] is not :attached {
       after.found.is_offered(choices, group, after.offers[group])
     }
-  } by {
-    offers_are_kept(before.found, after.found, choices, group, before.offers[group])
   }
 
-  prove after.is_sound(choices)
   prove after.found.is_chain(choices, path, member)
 }

@@ -125,8 +125,6 @@ proof fn leaf_is_a_node(groups: Hierarchy, c: Contraction, group: Int, leaf: Int
   require c.top < group < c.owners.size, 0 <= leaf < c.owners.size
   require groups.holds(group, leaf), is_leaf(groups.parents, groups.top, leaf)
   claim leaf < c.top
-
-  ancestors_are_higher(groups.parents, groups.depths, leaf, group)
 }
 
 proof fn groups_are_the_same(tolls: Tolls, c: Contraction, group: Int, item: Int) {
@@ -148,12 +146,9 @@ pub proof fn ends_are_apart(tolls: Tolls, c: Contraction, from: Size, to: Size) 
 
   groups_are_the_same(tolls, c, owner, from)
   groups_are_the_same(tolls, c, owner, to)
-  if owner != c.top { only_loops_hold(c, owner, from) }
   member = c.member_of(owner, to)
   member_holds(c, owner, to)
   only_loops_hold(c, member, to)
-  groups_are_the_same(tolls, c, member, from)
-  groups_are_the_same(tolls, c, member, to)
   ancestors_are_higher(tolls.groups.parents, tolls.groups.depths, owner, member)
 }
 
@@ -176,18 +171,13 @@ pub proof fn arc_covers_its_tolls(tolls: Tolls, c: Contraction, choices: Choices
 
   if choices.arcs[slot] is some(arc) {
     owner = tolls.group_of(arc.from, arc.to)
-    member = c.member_of(owner, arc.to)
     ends_are_apart(tolls, c, arc.from, arc.to)
     between_is_paid(tolls, c, arc.from, arc.to)
     member_holds(c, owner, arc.to)
-    only_loops_hold(c, member, arc.to)
-    prove c.is_entered_by(choices, member, slot) and c.has_best_pick(choices, member)
   }
 }
 
 pub proof fn sum_is_of_tolls(tolls: Tolls, c: Contraction) {
   require tolls.are_of(c)
   claim tolls.sum() == range_list(0, c.owners.size).sum(group => c.toll(group))
-
-  sum_same(range_list(0, c.owners.size), group => tolls.charge(group), group => c.toll(group))
 }

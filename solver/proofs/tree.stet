@@ -22,7 +22,6 @@ pub proof fn entry_gets_the_pick(c: Contraction, picks: [Pick?], slots: [Int], g
   claim 0 <= c.arrival(picks, group) < c.top
   claim slots[c.arrival(picks, group)] == slot_in(picks, c.payer(picks, group))
 
-  payer_holds(c, picks, group)
   payer_is_shared(c, picks, group, c.arrival(picks, group))
 }
 
@@ -42,9 +41,7 @@ pub proof fn marks_fill_group(
   claim c.is_marked(group, marks)
 
   payer_holds(c, picks, group)
-  prove c.is_loop(choices, group) or group < c.top
   prove every node in 0..c.top { marks[node] or not c.holds(group, node) } by {
-    only_loops_hold(c, group, node)
     if group > c.top {
       ring = c.rings[group]
       member_holds(c, group, node)
@@ -108,7 +105,6 @@ proof fn marks_fill_attached(
 
   group = c.attached[at]
   origin = c.origin(choices, group)
-  complete_can_reopen(c, choices)
   prove c.hangs_from_earlier(choices, at)
   if range_list(0, at).first_where(other => c.holds(c.attached[other], origin)) is some(earlier) {
     marks_fill_attached(c, choices, slots, marks, earlier)
@@ -133,9 +129,6 @@ pub proof fn arc_is_tight(
   require c.is_sound(choices), c.can_reopen(picks), c.reopens_as(picks, slots), 0 <= node < c.top
   require picks.get(c.payer(picks, node)) == c.picks.get(c.payer(picks, node))
   claim choices.leads_to(slots[node], node) and choices.cost_at(slots, node) == c.bill(picks, node)
-
-  payer_holds(c, picks, node)
-  prove c.has_best_pick(choices, c.payer(picks, node))
 }
 
 spec fn Contraction.toll_between(self, low: Int, high: Int, group: Int) -> Int {
@@ -180,15 +173,8 @@ proof fn bill_is_sum(c: Contraction, picks: [Pick?], node: Int) {
   } by {
     if group != c.top { payer_holds(c, picks, group) }
     if group != c.top and c.arrival(picks, group) == node { payer_is_shared(c, picks, group, node) }
-    if c.holds(group, node) { only_loops_hold(c, group, node) }
     if c.holds(group, node) and c.holds(payer, group) { payer_is_shared(c, picks, payer, group) }
   }
-
-  sum_same(
-    groups,
-    group => c.toll_at(picks, node, group),
-    group => c.toll_between(node, payer, group),
-  )
 }
 
 // Each group is entered at just one node, so each toll is paid once.
@@ -209,7 +195,6 @@ pub proof fn bills_add_up(c: Contraction, picks: [Pick?]) {
     c.toll(group) == nodes.sum(node => c.toll_at(picks, node, group))
   } by {
     if group != c.top {
-      payer_holds(c, picks, group)
       sum_differs_at(nodes, c.arrival(picks, group), node => c.toll_at(picks, node, group), _ => 0)
     }
   }
@@ -228,11 +213,8 @@ pub proof fn reopening_gives_a_tree(c: Contraction, choices: Choices, slots: [In
   claim choices.is_tree(slots)
   claim choices.cost(slots) == range_list(0, c.owners.size).sum(group => c.toll(group))
 
-  complete_can_reopen(c, choices)
   prove every node, slot in slots {
     choices.leads_to(slot, node) and choices.cost_at(slots, node) == c.bill(c.picks, node)
-  } by {
-    arc_is_tight(c, choices, c.picks, slots, node)
   }
 
   sources = choices.sources(slots)
@@ -245,9 +227,4 @@ pub proof fn reopening_gives_a_tree(c: Contraction, choices: Choices, slots: [In
   }
 
   bills_add_up(c, c.picks)
-  sum_same(
-    range_list(0, c.top),
-    node => choices.cost_at(slots, node),
-    node => c.bill(c.picks, node),
-  )
 }
