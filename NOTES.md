@@ -17,6 +17,7 @@
    named really are the cause.
 5. The runner-up is a different permitted tree, and only the best tree can cost less. It's missing
    only when there is no other tree.
+6. Every call ends with an answer or a refusal, and never panics while there's memory.
 
 ## Other rules that a user would notice
 - The same problem always gets the same answer, but which of several tied trees wins isn't promised.

@@ -65,24 +65,45 @@ that node from being a root, so it can make nodes unreachable.
 
 With m edges and nodes in all, a call takes O(m log² m) time at worst, and O(m) memory.
 Nothing recurses, so depth is no problem. `best_two` takes about a second for a complete graph of
-2,000 nodes, and about 6 seconds and 850 MB for a million nodes with five million random edges.
+2,000 nodes, and 3 to 6 seconds and 800 MB for a million nodes with five million random edges.
 
 ## How far you can trust it
 
-**Proved,** for every call that returns or fails. rules.stet defines the terms.
+**Proved,** for every problem, of both `cheapest` and `best_two`. rules.stet defines the terms.
+- A call always ends, and never panics unless it runs out of memory. So a valid problem that has a
+  tree gets one.
 - Every node except a root has exactly one parent, and following parents always ends at a root.
 - A tree has all the required edges, no forbidden ones, and only the roots that you allowed.
 - Its total is what its edges and roots cost, and no permitted tree has a lower one.
 - The runner-up is another permitted tree, and only the best tree can cost less. It's `none` only if
   there's no other.
-- A call fails with `Invalid` exactly when the problem is invalid, and with `NoTree` exactly when
-  it's valid and no tree is permitted.
+- Both calls pick the same best tree, even in a tie.
+- A call fails with `Invalid` exactly when the problem is invalid, and what it names really is
+  missing or miscounted.
+- A call fails with `NoTree` exactly when the problem is valid and no tree is permitted. The reason
+  is a clash exactly when some required edges clash, and:
+  - The edges of a `:clash` are required, and clash in the way that it says. A `:cycle` lists its
+    edges in order, once each.
+  - `:unreachable` names all the nodes that no possible root has a path to, and no others.
+  - `:no_common_root` only comes with a free root. It names all the smallest groups that can't be
+    reached from outside, and there are at least two.
+  - Nodes are in rising order, and groups in the order of their lowest nodes.
 
-**Checked on every call.** The proofs about trees don't cover the contraction itself. They cover a
-check of its answer, which tests that it's a tree and that it meets a lower bound on all trees
-(solver/tolls.stet). A wrong answer would panic, and would never be returned.
+The proofs stop at the values that the calls return. They don't say which of several tied trees,
+clashes or mistakes you get, or how long a call takes.
 
-**Only tested:** that calls finish and don't panic, that a failure names the right nodes or edges,
-that both calls pick the same best tree in a tie, and the speed. Random problems of up to 6 nodes are
-compared with a model that tries every tree. Those of up to 30 have their runner-up compared with one
-more solve for each edge, and a script runs problems of 100,000 nodes.
+**Checked on every call as well.** The contraction's answer is tested for being a tree that meets a
+lower bound on all trees (solver/tolls.stet), and the proof that none is cheaper rests on that. The
+search is proved to pass that test every time (solver/soundness.stet says what it promises).
+
+**Only tested:**
+- Time and memory. test/large.stet runs nine shapes of problem, three of which are refused, with
+  200,000 to 600,000 nodes and edges in all. Each has to finish in the time that sorting 80 numbers
+  takes for each node and edge, under a cap of 500 bytes for each. That catches work that grows with
+  the square of the size, but a slowdown of a few times would pass.
+- The text of a refusal.
+- That both calls give the same refusal, that listing an edge twice changes nothing in the answer,
+  and that `roots()` is in order.
+- That rules.stet says what the spec means. Random problems of up to 6 nodes are compared with a
+  separate model that tries every tree. Those of up to 30 have their refusals compared with it, and
+  their runner-up with one more solve for each edge.
