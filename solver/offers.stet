@@ -10,12 +10,12 @@ fn is_cheaper(a: Offer, b: Offer) -> Bool {
   a.cost < b.cost or (a.cost == b.cost and a.slot < b.slot)
 }
 
-pub fn Offers.of(take offers: List<Offer>) -> Offers {
-  claim result.discount == 0
+pub fn Offers.of(take offers: List<Offer>, discount: i128 = 0) -> Offers {
+  claim result.discount == discount and result.items().size == old offers.size
   claim every offer in result.items() { (old offers).has(offer) }
   claim every offer in old offers { result.items().has(offer) }
 
-  Offers { heap: Heap.of(offers, is_cheaper), discount: 0 }
+  Offers { heap: Heap.of(offers, is_cheaper), discount }
 }
 
 pub fn Offers.empty() -> Offers {
@@ -56,8 +56,11 @@ pub fn Offers.take_off(edit self, amount: i128) {
   @discount += amount
 }
 
-pub inline fn Offers.retain(edit self, is_kept: fn(Offer) -> Bool) {
-  @heap.retain(is_kept, is_cheaper)
+// Returns the offers in any order, and before the discount.
+pub fn Offers.stored(self) -> [Offer] {
+  claim result == @items()
+
+  @heap.unordered()
 }
 
 // Moves the smaller heap into the larger, so that an arc moves about log m times at most.

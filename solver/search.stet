@@ -163,10 +163,20 @@ fn drop_inner(edit offers: Offers, edit shortcuts: [Int], found: Contraction, gr
   claim never panics
   claim terminates
 
-  offers.retain(offer => {
+  var kept = List<Offer>()
+  for at, offer in offers.stored() {
+    invariant found.has_shortcuts(shortcuts) and kept.size <= at
+    invariant every other in kept { offers.items().has(other) }
+    invariant every done in 0..at {
+      found.holds(group, offers.items()[done].from) or kept.has(offers.items()[done])
+    }
+
     source = outermost(edit shortcuts, found, offer.from)
-    source != group
-  })
+    proof is_source_or_apart(found, group, source, offer.from)
+    if source != group { kept.push(offer) }
+  }
+
+  offers = Offers.of(kept, offers.discount)
 }
 
 // Takes the groups from `first` onward off the path, and returns the loop that they make.

@@ -50,36 +50,51 @@ proof fn on_path_or_past_exit(hierarchy: Hierarchy, item: Int, ancestor: Int) {
 }
 
 // Whether the order has items other than the top, once each, and none comes after its parent.
-spec fn is_children_first(parents: [Size], top: Int, order: [Size]) -> Bool {
+spec fn is_children_first(parents: [Size], top: Int, order: [Int]) -> Bool {
   order.size < parents.size
-    and (every item in order { item < parents.size and item != top })
+    and (every item in order { 0 <= item < parents.size and item != top })
     and order.all_distinct(item => item)
     and every at, item in order {
       every earlier in 0..=at { order[earlier] != parents[item] }
     }
 }
 
-spec fn has_all_but_top(parents: [Size], top: Int, order: [Size]) -> Bool {
+spec fn has_all_but_top(parents: [Size], top: Int, order: [Int]) -> Bool {
   every item in 0..parents.size { item == top or order.has(item) }
 }
 
-spec fn is_child_left(parents: [Size], top: Int, order: [Size], child: Int, parent: Int) -> Bool {
+spec fn is_child_left(parents: [Size], top: Int, order: [Int], child: Int, parent: Int) -> Bool {
   child != top and parents.get(child) == parent and not order.has(child)
 }
 
-spec fn children_left_of(parents: [Size], top: Int, order: [Size], parent: Int) -> Int {
+spec fn children_left_of(parents: [Size], top: Int, order: [Int], parent: Int) -> Int {
+  claim result >= 0
+
   range_list(0, parents.size).count(child => is_child_left(parents, top, order, child, parent))
 }
 
 // Whether each item's count is of its children that aren't in the order yet, or -1 once it's there.
-spec fn counts_children(parents: [Size], top: Int, order: [Size], counts: [Int]) -> Bool {
+spec fn counts_children(parents: [Size], top: Int, order: [Int], counts: [Int]) -> Bool {
   counts.size == parents.size and every item, count in counts {
     left = children_left_of(parents, top, order, item)
     if order.has(item) { count == -1 and left == 0 } else { count == left }
   }
 }
 
-proof fn item_can_go(parents: [Size], top: Size, order: [Size], counts: [Int], item: Size) {
+proof fn one_child_goes(parents: [Size], top: Int, order: [Int], item: Size, parent: Int) {
+  require item < parents.size, item != top, not order.has(item)
+  claim children_left_of(parents, top, order + [item], parent)
+    == children_left_of(parents, top, order, parent) - Int(parent == parents[item])
+
+  count_differs_at(
+    range_list(0, parents.size),
+    item,
+    child => is_child_left(parents, top, order + [item], child, parent),
+    child => is_child_left(parents, top, order, child, parent),
+  )
+}
+
+proof fn item_can_go(parents: [Size], top: Size, order: [Int], counts: [Int], item: Size) {
   require top < parents.size, every parent in parents { parent < parents.size }
   require is_children_first(parents, top, order), counts_children(parents, top, order, counts)
   require item < parents.size, item != top, counts[item] == 0
@@ -91,21 +106,15 @@ proof fn item_can_go(parents: [Size], top: Size, order: [Size], counts: [Int], i
     counts.with_item_at(item, -1).with_item_at(parents[item], counts[parents[item]] - 1),
   )
 
-  items = range_list(0, parents.size)
   prove not order.has(item)
-  prove every parent in items {
+  prove every parent in 0..parents.size {
     children_left_of(parents, top, order + [item], parent)
       == children_left_of(parents, top, order, parent) - Int(parent == parents[item])
   } by {
-    count_differs_at(
-      items,
-      item,
-      child => is_child_left(parents, top, order + [item], child, parent),
-      child => is_child_left(parents, top, order, child, parent),
-    )
+    one_child_goes(parents, top, order, item, parent)
   }
 
-  prove children_left_of(parents, top, order, parents[item]) > 0
+  one_child_goes(parents, top, order, item, parents[item])
   pigeonhole_in_range(order + [item, top], other => other, 0, parents.size)
 }
 
@@ -113,7 +122,7 @@ proof fn item_can_go(parents: [Size], top: Size, order: [Size], counts: [Int], i
 proof fn none_is_left(
   parents: [Size],
   top: Int,
-  order: [Size],
+  order: [Int],
   counts: [Int],
   ranks: [Int],
   item: Int,
