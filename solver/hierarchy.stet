@@ -183,7 +183,6 @@ fn children_first(parents: [Size], top: Size) -> List<Size> {
 
     var item: Size = start
     while item != top and children_left[item] == 0 {
-      invariant item < parents.size and is_children_first(parents, top, order)
       invariant every other in 0..=start {
         other == top or other == item or children_left[other] != 0
       }

@@ -25,7 +25,6 @@ fn Search.new(choices: Choices) -> Search {
   top = choices.top
   var incoming = List.filled(top + 1, List<Offer>())
   for slot, usable in choices.arcs {
-    invariant incoming.size == top + 1
     invariant every node, offers in incoming { are_offers_to(choices, node, offers, slot) }
 
     if usable is some(arc) {
@@ -66,6 +65,8 @@ fn Search.attach(edit self, choices: Choices, node: Int) {
 
   var path = List<Int>(), group = node
   while @progress[group] is not :attached {
+    // Each group on the path has picked an arc from the next, and the last one from `group`.
+    invariant @is_at(choices, path, group) and @waits_only_as(old self)
     invariant group == node or @progress[node] is not :waiting
     decreases 2 * @waiting_count() + path.size
 
@@ -76,8 +77,6 @@ fn Search.attach(edit self, choices: Choices, node: Int) {
   while path.pop() is some(member) {
     // The last group on the path has picked an arc from one that hangs from the top.
     invariant @is_at(choices, path, group) and @progress[group] is :attached
-
-    invariant @is_at(choices, path, group) and @waits_only_as(old self)
 
     spec before = self
     @progress[member] = :attached
@@ -165,14 +164,12 @@ fn drop_inner(edit offers: Offers, edit shortcuts: [Int], found: Contraction, gr
 
   var kept = List<Offer>()
   for at, offer in offers.stored() {
-    invariant found.has_shortcuts(shortcuts) and kept.size <= at
     invariant every other in kept { offers.items().has(other) }
     invariant every done in 0..at {
       found.holds(group, offers.items()[done].from) or kept.has(offers.items()[done])
     }
 
     source = outermost(edit shortcuts, found, offer.from)
-    proof is_source_or_apart(found, group, source, offer.from)
     if source != group { kept.push(offer) }
   }
 
@@ -240,7 +237,6 @@ fn outermost(edit shortcuts: [Int], found: Contraction, node: Int) -> Int {
 
     proof holds_in_turn(found, group, shortcuts[group], shortcuts[shortcuts[group]])
     shortcuts[group] = shortcuts[shortcuts[group]]
-    proof holds_in_turn(found, node, group, shortcuts[group])
     group = shortcuts[group]
   }
 

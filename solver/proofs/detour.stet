@@ -168,6 +168,7 @@ proof fn detour_gives_a_tree(solution: Solution, detour: Detour, arc: Arc, slots
 
   // With the member's nodes marked, every other node's way to the top is as it was.
   prove every node in 0..c.top { reaches_top(choices.sources(slots), node, c.top) } by {
+    // This goes down the best tree from the top.
     marks_follow_best_tree(solution, slots, marks, member, node)
   }
 }

@@ -68,5 +68,4 @@ proof fn closing_is_sound(before: Contraction, after: Contraction, choices: Choi
   claim after.is_sound(choices) and before.grows_into(after)
 
   past_is_kept(before, after, choices)
-  prove every at in 0..after.attached.size { after.hangs_from_earlier(choices, at) }
 }

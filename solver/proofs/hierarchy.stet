@@ -106,14 +106,6 @@ proof fn item_can_go(parents: [Size], top: Size, order: [Int], counts: [Int], it
     counts.with_item_at(item, -1).with_item_at(parents[item], counts[parents[item]] - 1),
   )
 
-  prove not order.has(item)
-  prove every parent in 0..parents.size {
-    children_left_of(parents, top, order + [item], parent)
-      == children_left_of(parents, top, order, parent) - Int(parent == parents[item])
-  } by {
-    one_child_goes(parents, top, order, item, parent)
-  }
-
   one_child_goes(parents, top, order, item, parents[item])
   pigeonhole_in_range(order + [item, top], other => other, 0, parents.size)
 }

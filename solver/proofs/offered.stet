@@ -234,7 +234,6 @@ proof fn loop_is_offered(
     if choices.arcs[slot] is some(arc) {
       member = after.member_of(owner, arc.to)
       member_holds(after, owner, arc.to)
-      pick_is_inside(after, choices, member)
       prove ring.has(member) and after.is_entered_by(choices, member, slot)
     }
   }

@@ -154,7 +154,6 @@ proof fn root_group_is_smallest(problem: Problem, c: Contraction, choices: Choic
 
   holder = c.outermost(group[0])
   outermost_holds(c, choices, group[0])
-  prove every node in 0..c.top { group.has(node) == c.holds(holder, node) }
   prove every slot in 0..choices.arcs.size {
     if c.is_entered_by(choices, holder, slot) { choices.source(slot) == c.top }
   } by {

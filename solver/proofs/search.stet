@@ -134,8 +134,6 @@ proof fn contracting_is_sound(
     if after.found.owners[group] == after.found.top and after.progress[group] is not :attached {
       after.found.is_offered(choices, group, after.offers[group])
     }
-  } by {
-    offers_are_kept(before.found, after.found, choices, group, before.offers[group])
   }
 
   prove every group in path[..start] { not ring.has(group) }
@@ -171,7 +169,6 @@ proof fn attaching_is_sound(
   only_loops_hold(before.found, next, origin)
   prove every at in 0..after.found.attached.size { after.found.hangs_from_earlier(choices, at) }
 
-  prove after.found.has_shortcuts(after.shortcuts)
   prove every group, owner in after.found.owners {
     if owner == after.found.top and after.progress[group] is not :attached {
       after.found.is_offered(choices, group, after.offers[group])

@@ -145,11 +145,7 @@ pub proof fn ends_are_apart(tolls: Tolls, c: Contraction, from: Size, to: Size) 
   claim not c.holds(c.member_of(owner, to), from)
 
   groups_are_the_same(tolls, c, owner, from)
-  groups_are_the_same(tolls, c, owner, to)
-  member = c.member_of(owner, to)
   member_holds(c, owner, to)
-  only_loops_hold(c, member, to)
-  ancestors_are_higher(tolls.groups.parents, tolls.groups.depths, owner, member)
 }
 
 pub proof fn between_is_paid(tolls: Tolls, c: Contraction, from: Size, to: Size) {

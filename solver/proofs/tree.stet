@@ -40,7 +40,6 @@ pub proof fn marks_fill_group(
   decreases (group, c.rings[group].size)
   claim c.is_marked(group, marks)
 
-  payer_holds(c, picks, group)
   prove every node in 0..c.top { marks[node] or not c.holds(group, node) } by {
     if group > c.top {
       ring = c.rings[group]
@@ -75,7 +74,6 @@ proof fn marks_fill_ring(
 
   claim c.is_marked(ring[start], marks)
 
-  prove c.is_loop(choices, group)
   member = ring[start]
   prove c.holds(group, member)
   prove every inner in 0..member { c.holds(group, inner) or not c.holds(member, inner) } by {
@@ -172,7 +170,6 @@ proof fn bill_is_sum(c: Contraction, picks: [Pick?], node: Int) {
     c.toll_at(picks, node, group) == c.toll_between(node, payer, group)
   } by {
     if group != c.top { payer_holds(c, picks, group) }
-    if group != c.top and c.arrival(picks, group) == node { payer_is_shared(c, picks, group, node) }
     if c.holds(group, node) and c.holds(payer, group) { payer_is_shared(c, picks, payer, group) }
   }
 }
