@@ -64,8 +64,8 @@ A path can't use a forbidden edge. A required edge displaces every other edge to
 that node from being a root, so it can make nodes unreachable.
 
 With m edges and nodes in all, a call takes O(m log² m) time at worst, and O(m) memory.
-Nothing recurses, so depth is no problem. `best_two` takes about a second for a complete graph of
-2,000 nodes, and 3 to 6 seconds and 800 MB for a million nodes with five million random edges.
+Nothing recurses, so depth is no problem. `best_two` takes 1 to 2 seconds for a complete graph of
+2,000 nodes, and 3 to 12 seconds and 800 MB for a million nodes with five million random edges.
 
 ## How far you can trust it
 
