@@ -20,3 +20,41 @@ stet prove
 sed -n 's|.*Console.print(.*)  // ||p' src/main.stet > "$work/expected"
 stet run src/main.stet > "$work/printed"
 diff "$work/expected" "$work/printed"
+
+echo "A program can call all that's public on any problem, and rely on each claim."
+cat > src/main.stet <<'END'
+must not panic
+must terminate
+
+import trees/arborescence { BestTwo, Edge, Invalid, NoTree, Problem, Tree }
+
+fn one_tree(problem: Problem) -> Tree {
+  claim succeeds == (problem.is_valid() and problem.has_tree())
+  claim if fails Invalid(mistake) { problem.has_mistake(mistake) }
+  claim if fails NoTree(reason) { problem.is_explained_by(reason) }
+  claim if succeeds { problem.is_best(result) }
+
+  arborescence.cheapest(problem)
+}
+
+fn two_trees(problem: Problem) -> BestTwo {
+  claim succeeds == (problem.is_valid() and problem.has_tree())
+  claim if fails Invalid(mistake) { problem.has_mistake(mistake) }
+  claim if fails NoTree(reason) { problem.is_explained_by(reason) }
+  claim if succeeds { problem.is_best(result.best) }
+  claim if succeeds { problem.is_runner_up(result.runner_up, result.best.edges) }
+
+  arborescence.best_two(problem)
+}
+
+fn describe(problem: Problem) -> Text {
+  "{one_tree(problem).roots()} {two_trees(problem).best.total}" catch refusal { "{refusal}" }
+}
+
+fn main() {
+  numbers = Env.args().filter_map(arg => arg.to_int())
+  edges = numbers.map(number => Edge { from: number, to: 0, cost: number })
+  Console.print(describe(Problem { node_count: numbers.size, edges, roots: :free }))
+}
+END
+stet prove
