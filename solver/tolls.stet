@@ -82,7 +82,8 @@ pub fn Tolls.total(self) -> Total {
 
 // Returns the smallest group that holds both nodes.
 pub fn Tolls.group_of(self, a: Size, b: Size) -> Size {
-  proved require a <= @node_count(), b <= @node_count()
+  // Calling `node_count` here would keep importers from relying on the claims (test/importer.sh).
+  proved require a <= @groups.top, b <= @groups.top
   claim result < @charges.size and @groups.holds(result, a) and @groups.holds(result, b)
   claim every other: Int {
     if @groups.holds(other, a) and @groups.holds(other, b) { @groups.holds(other, result) }
