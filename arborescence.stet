@@ -6,6 +6,8 @@ pub module
 
 part rules
 
+must not panic
+
 import ./solver/choices {
   Choices, arcs_as_tree, order_is_kept, roots_hang_from_top, sealed_nodes_never_end, tree_as_arcs,
 }
@@ -240,6 +242,8 @@ fn Problem.tree_of(self, take edges: List<Int?>) -> Tree {
 
 // What it costs to make a node a root, or none if it can't be one.
 internal fn Problem.price(self, node: Int) -> Int? {
+  proved require if @roots is :priced(prices) { 0 <= node < prices.size }
+
   match @roots {
     :fixed(root) => if node == root { 0 } else { none }
     :free => 0

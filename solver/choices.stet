@@ -54,7 +54,11 @@ fn root_penalty(problem: Problem) -> i128 {
   if problem.roots is :free { (i128(problem.node_count) + 1) * (1 << 64) } else { 0 }
 }
 
-pub fn Choices.arc(self, slot: Int) -> Arc { @arcs[slot] else panic("only usable arcs are picked") }
+pub fn Choices.arc(self, slot: Int) -> Arc {
+  proved require 0 <= slot < @arcs.size and @arcs[slot] is not none
+
+  @arcs[slot] else panic("only usable arcs are picked")
+}
 
 // Returns the tree that some arcs make, or none if they aren't one for each node, or have a loop.
 pub fn Choices.shape_of(self, slots: [Int]) -> Hierarchy? {

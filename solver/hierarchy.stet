@@ -69,7 +69,7 @@ pub spec fn ranks_fall_to(top: Int, parents: [Size], ranks: [Int]) -> Bool {
 
 // Returns none if following parents from some item never comes to the top.
 pub fn Hierarchy.of(take parents: List<Size>, top: Size) -> Hierarchy? {
-  require top < parents.size, every parent in parents { parent < parents.size }
+  proved require top < parents.size, every parent in parents { parent < parents.size }
   claim if result is some(built) { built.top == top and built.parents == old parents }
   claim every ranks: [Int] {
     if ranks_fall_to(top, old parents, ranks) { result is not none }
@@ -210,7 +210,7 @@ fn children_first(parents: [Size], top: Size) -> List<Size> {
 
 // Returns none if there's a loop, where no item can be deeper than its parent all the way round.
 fn depths_of(parents: [Size], top: Size, order: [Size]) -> List<Size>? {
-  require top < parents.size, every parent in parents { parent < parents.size }
+  proved require top < parents.size, every parent in parents { parent < parents.size }
   proved require is_children_first(parents, top, order)
   claim if result is some(depths) { is_layered(parents, depths, top) }
   claim (result is not none) == has_all_but_top(parents, top, order)

@@ -51,6 +51,7 @@ pub fn Offers.pop(edit self) -> Offer? {
 }
 
 pub fn Offers.take_off(edit self, amount: i128) {
+  proved require -(1 << 127) <= @discount + amount < 1 << 127
   claim @items() == (old self).items() and @discount == old @discount + amount
 
   @discount += amount
