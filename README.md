@@ -74,7 +74,8 @@ Nothing recurses, so depth is no problem. `best_two` takes 1 to 2 seconds for a 
   tree gets one.
 - Every node except a root has exactly one parent, and following parents always ends at a root.
 - A tree has all the required edges, no forbidden ones, and only the roots that you allowed.
-- Its total is what its edges and roots cost, and no permitted tree has a lower one.
+- `roots()` lists just the nodes that have no parent, once each, in rising order.
+- A tree's total is what its edges and roots cost, and no permitted tree has a lower one.
 - The runner-up is another permitted tree, and only the best tree can cost less. It's `none` only if
   there's no other.
 - Both calls pick the same best tree, even in a tie.
@@ -102,8 +103,7 @@ search is proved to pass that test every time (solver/soundness.stet says what i
   takes for each node and edge, under a cap of 500 bytes for each. That catches work that grows with
   the square of the size, but a slowdown of a few times would pass.
 - The text of a refusal.
-- That both calls give the same refusal, that listing an edge twice changes nothing in the answer,
-  and that `roots()` is in order.
+- That both calls give the same refusal, and that listing an edge twice changes nothing in the answer.
 - That rules.stet says what the spec means. Random problems of up to 6 nodes are compared with a
   separate model that tries every tree. Those of up to 30 have their refusals compared with it, and
   their runner-up with one more solve for each edge.

@@ -43,6 +43,8 @@ pub fn Tree.roots(self) -> List<Int> {
     result.has(node) == (0 <= node < @parents.size and @parents[node] is none)
   }
 
+  claim is_rising(result)
+
   var roots = List<Int>()
   for node, parent in @parents {
     if parent is none { roots.push(node) }
