@@ -78,7 +78,7 @@ Nothing recurses, so depth is no problem. `best_two` takes 1 to 2 seconds for a 
 - A tree's total is what its edges and roots cost, and no permitted tree has a lower one.
 - The runner-up is another permitted tree, and only the best tree can cost less. It's `none` only if
   there's no other.
-- Both calls pick the same best tree, even in a tie.
+- Both calls pick the same best tree, even in a tie, or else give the same refusal.
 - A call fails with `Invalid` exactly when the problem is invalid, and what it names really is
   missing or miscounted.
 - A call fails with `NoTree` exactly when the problem is valid and no tree is permitted. The reason
@@ -103,7 +103,7 @@ search is proved to pass that test every time (solver/soundness.stet says what i
   takes for each node and edge, under a cap of 500 bytes for each. That catches work that grows with
   the square of the size, but a slowdown of a few times would pass.
 - The text of a refusal.
-- That both calls give the same refusal, and that listing an edge twice changes nothing in the answer.
+- That listing an edge twice changes nothing in the answer.
 - That rules.stet says what the spec means. Random problems of up to 6 nodes are compared with a
   separate model that tries every tree. Those of up to 30 have their refusals compared with it, and
   their runner-up with one more solve for each edge.

@@ -1,7 +1,7 @@
 // Harms that must never happen, in terms of what a caller reads and not of the rules in rules.stet.
 // This file is only here for its proofs.
 
-import ./arborescence { NoTree, Problem, Tree, best_two, cheapest }
+import ./arborescence { Invalid, NoTree, Problem, Tree, best_two, cheapest }
 import ./solver/constraints { no_other_root }
 
 pub fn parents_are_other_nodes(problem: Problem) -> Tree {
@@ -40,6 +40,17 @@ pub fn both_calls_agree(problem: Problem) -> Bool {
   claim terminates
 
   best_two(problem).best == cheapest(problem)
+}
+
+// A problem may have several mistakes or clashes, and both calls name the same one.
+pub proof fn both_calls_refuse_alike(problem: Problem) {
+  claim if cheapest(problem) fails Invalid(mistake) {
+    best_two(problem) fails Invalid(other) and other == mistake
+  }
+
+  claim if cheapest(problem) fails NoTree(reason) {
+    best_two(problem) fails NoTree(other) and other == reason
+  }
 }
 
 // With no edges required or forbidden, a node that has an edge from the root is never blamed.
