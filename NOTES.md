@@ -8,6 +8,11 @@
   differ if any node has a different incoming edge, even one from the same parent.
 - **Is "a price each" one price, or one for each node?** One for each node, which covers both. A
   node with no price can't be a root.
+- **Should a required edge be named when it cuts nodes off?** It isn't. With the root 0 and the edges
+  0→1, 1→2 and 2→1, requiring 2→1 displaces the only way in. The answer is that no root can reach 1
+  and 2, though the graph has a path to both. Naming the edge too would change `NoTree`.
+- **Should a huge `node_count` be refused?** It isn't, since the spec gives no limit. A count such as
+  10¹² runs out of memory and stops the program, even with one edge.
 
 ## Rules that must always hold
 1. Every node except a root has exactly one parent, and following parents always ends at a root.

@@ -67,6 +67,9 @@ With m edges and nodes in all, a call takes O(m log² m) time at worst, and O(m)
 Nothing recurses, so depth is no problem. `best_two` takes 1 to 2 seconds for a complete graph of
 2,000 nodes, and 3 to 12 seconds and 800 MB for a million nodes with five million random edges.
 
+Every number below `node_count` is a node, so renumber sparse ids first. Limit a count that comes
+from outside, since one that's too large for memory stops the program.
+
 ## How far you can trust it
 
 **Proved,** for every problem, of both `cheapest` and `best_two`. rules.stet defines the terms.
@@ -102,6 +105,9 @@ search is proved to pass that test every time (solver/soundness.stet says what i
   200,000 to 600,000 nodes and edges in all. Each has to finish in the time that sorting 80 numbers
   takes for each node and edge, under a cap of 500 bytes for each. That catches work that grows with
   the square of the size, but a slowdown of a few times would pass.
+- That a program which imports the package can rely on these proofs, even if it says
+  `must not panic` or `must terminate`. test/importer.sh proves the example above in a new project,
+  and a caller that passes on any problem.
 - The text of a refusal.
 - That listing an edge twice changes nothing in the answer.
 - That rules.stet says what the spec means. Random problems of up to 6 nodes are compared with a
