@@ -1,18 +1,7 @@
 # Notes
 
 ## Open questions about the spec
-- **Which nodes are unreachable when the root is chosen freely?** That depends on the root, so the
-  answer doesn't pick one. It lists the smallest groups of nodes that can't be reached from outside
-  the group. There are at least two, and each would need a root of its own.
-- **May the runner-up tie with the best tree?** Yes. It's the cheapest other tree, where two trees
-  differ if any node has a different incoming edge, even one from the same parent.
-- **Is "a price each" one price, or one for each node?** One for each node, which covers both. A
-  node with no price can't be a root.
-- **Should a required edge be named when it cuts nodes off?** It isn't. With the root 0 and the edges
-  0→1, 1→2 and 2→1, requiring 2→1 displaces the only way in. The answer is that no root can reach 1
-  and 2, though the graph has a path to both. Naming the edge too would change `NoTree`.
-- **Should a huge `node_count` be refused?** It isn't, since the spec gives no limit. A count such as
-  10¹² runs out of memory and stops the program, even with one edge.
+None.
 
 ## Rules that must always hold
 1. Every node except a root has exactly one parent, and following parents always ends at a root.
@@ -23,6 +12,10 @@
 5. The runner-up is a different permitted tree, and only the best tree can cost less. It's missing
    only when there is no other tree.
 6. Every call ends with an answer or a refusal, and never panics while there's memory.
+7. Every tree in a ranking is permitted and has its exact total, and no two are the same in the way
+   that I chose.
+8. A ranking skips nothing. Totals never fall, and a permitted tree that differs from all those
+   listed costs at least as much as the last. The next total is exactly the lowest of those.
 
 ## Other rules that a user would notice
 - The same problem always gets the same answer, but which of several tied trees wins isn't promised.
@@ -32,3 +25,20 @@
 - Nodes are named in rising order, and groups in the order of their lowest nodes.
 - A graph with no nodes has the empty tree, whose total is 0, unless its root is fixed.
 - A required edge from a node to itself is a clash, since it's a loop of one edge.
+- With a free root, a refusal names the smallest groups of nodes that can't be reached from outside.
+- The runner-up may tie with the best tree, or differ from it only by a parallel edge.
+- Each node has its own price, and one with no price can't be a root.
+- Nodes that a required edge cuts off are named as unreachable, without the edge.
+- The number of nodes has no limit but memory.
+- A ranking stops only at the count, at the margin, or when no different tree is left. A tree is
+  within the margin if its total is at most the best total plus the margin, exactly.
+- By edges, two trees differ if any node has a different incoming edge. By parents, they differ only
+  if some node has a different parent or is a root in just one, and each choice of parents counts
+  once, as the cheapest permitted tree that has them.
+- A ranking begins with the very tree that `cheapest` gives. By edges, the runner-up comes second.
+- Raising the count or the margin only adds trees at the end, even among tied trees.
+- A count of 0 lists nothing, and its next total is the best total.
+- A negative count or margin is invalid. It's reported after the problem's own mistakes and before a
+  clash, and the count before the margin. Otherwise a ranking is refused just as `cheapest` is.
+- A ranking's time and memory follow the trees that it lists, and not the count. Each takes about as
+  long as a few runner-ups.
