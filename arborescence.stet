@@ -12,6 +12,7 @@ import ./solver/choices {
   Choices, arcs_as_tree, order_is_kept, roots_hang_from_top, sealed_nodes_never_end, tree_as_arcs,
 }
 import ./solver/contraction { root_groups_are_right }
+import ./solver/ranker { Ranker }
 import ./solver/solution { Solution, best_is_cheapest }
 
 // Lets `from` be the parent of `to`. The cost may be negative.
@@ -56,6 +57,11 @@ pub fn Tree.roots(self) -> List<Int> {
 // The runner-up may tie with the best tree. It's none if no other tree is permitted.
 pub data BestTwo { best: Tree, runner_up: Tree? }
 
+pub data Ranking {
+  trees: List<Tree>,  // Cheapest first.
+  next_total: i128?,  // That of the cheapest tree that differs from all these, if there is one.
+}
+
 // Why a problem has no tree. A path can't use a forbidden edge, or one that a required edge to the
 // same node displaces.
 pub type NoTree =
@@ -85,12 +91,13 @@ NoTree is Shown {
   }
 }
 
-// The problem refers to a node or an edge that it doesn't have.
+// The problem refers to a node or an edge that it doesn't have, or a ranking's limit is negative.
 pub type Invalid =
   | edge_leaves_graph(Int)  // An end of this edge isn't a node.
   | no_such_edge(Int)       // This number is required or forbidden, but isn't an edge.
   | no_such_root(Int)
   | wrong_price_count(Int)  // There are this many prices, and not one for each node.
+  | negative_count(Int)
 
 Invalid is Shown {
   fn text(self) -> Text {
@@ -99,6 +106,7 @@ Invalid is Shown {
       :no_such_edge(edge) => "there's no edge {edge} to require or forbid"
       :no_such_root(node) => "the root {node} isn't a node"
       :wrong_price_count(count) => "there are {count} prices, and not one for each node"
+      :negative_count(count) => "the count {count} is negative"
     }
   }
 }
@@ -129,6 +137,16 @@ pub fn best_two(problem: Problem) -> BestTwo fails Invalid | NoTree {
 
   solution = problem.solve()
   BestTwo { best: problem.best_tree(solution), runner_up: problem.runner_up_tree(solution) }
+}
+
+// Lists the cheapest trees, up to `count` of them.
+pub fn rank(problem: Problem, count: Int) -> Ranking fails Invalid | NoTree {
+  problem.validate()
+  if count < 0 { fail Invalid.negative_count(count) }
+
+  var ranker = Ranker.new(problem, cheapest(problem)), trees = List<Tree>()
+  while trees.size < count and ranker.next_total() is not none { trees.push(ranker.pop()) }
+  Ranking { trees, next_total: ranker.next_total() }
 }
 
 fn Problem.solve(self) -> Solution {

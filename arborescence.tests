@@ -187,4 +187,5 @@ test "each refusal says what's wrong" {
   expect "{Invalid.no_such_edge(9)}" == "there's no edge 9 to require or forbid"
   expect "{Invalid.no_such_root(9)}" == "the root 9 isn't a node"
   expect "{Invalid.wrong_price_count(2)}" == "there are 2 prices, and not one for each node"
+  expect "{Invalid.negative_count(-1)}" == "the count -1 is negative"
 }

@@ -1,0 +1,52 @@
+import arborescence { Edge, Invalid, NoTree, Problem, Ranking, Roots, Tree, rank }
+
+fn problem_of(node_count: Size, rows: [(Int, Int, Int)], take roots: Roots = :fixed(0)) -> Problem {
+  edges = rows.map(((from, to, cost)) => Edge { from, to, cost })
+  Problem { node_count, edges, roots }
+}
+
+fn graph_a() -> Problem {
+  problem_of(3, [(0, 1, 10), (0, 2, 11), (1, 2, 5), (2, 1, 1)])
+}
+
+// Writes each tree as its nodes' incoming edges and its total, and then any next total.
+fn summary(ranking: Ranking) -> Text {
+  var parts = List<Text>()
+  for tree in ranking.trees {
+    edges = tree.edges.map(incoming => incoming.map(edge => "{edge}") else "-")
+    parts.push("[{edges.join(" ")}] {tree.total}")
+  }
+
+  if ranking.next_total is some(total) { parts.push("next {total}") }
+  parts.join(", ")
+}
+
+test "trees are listed up to the count, and the next total says what was cut" {
+  count = each(3, 10, Int.max_value())
+  expect summary(rank(graph_a(), count)) == "[- 3 1] 12, [- 0 2] 15, [- 0 1] 21"
+  expect summary(rank(graph_a(), 2)) == "[- 3 1] 12, [- 0 2] 15, next 21"
+  expect summary(rank(graph_a(), 0)) == "next 12"
+}
+
+test "a ranking may move a free root, or add priced ones" {
+  rows = [(0, 1, 1), (1, 2, 2), (2, 0, 4)]
+  expect summary(rank(problem_of(3, rows, :free), 10)) == "[- 0 1] 3, [2 0 -] 5, [2 - 1] 6"
+  expect summary(rank(problem_of(3, rows, :priced([10, none, 7])), 10))
+    == "[2 0 -] 12, [- 0 1] 13, [- 0 -] 18"
+}
+
+test "a graph with no nodes has just the empty tree" {
+  empty = Tree { edges: [], parents: [], total: 0 }
+  expect rank(problem_of(0, [], :free), 5) == Ranking { trees: [empty], next_total: none }
+}
+
+test "a problem with no tree is refused, even for a count of 0" {
+  looped = Problem { ..graph_a(), required: [2, 3] }
+  expect rank(looped, each(5, 0)) fails NoTree.clash(:cycle([3, 2]))
+}
+
+test "a negative count comes after the problem's mistakes, and before its lack of a tree" {
+  expect rank(Problem { ..graph_a(), required: [4] }, -1) fails Invalid.no_such_edge(4)
+  expect rank(Problem { ..graph_a(), required: [2, 3] }, -1) fails Invalid.negative_count(-1)
+  expect rank(Problem { ..graph_a(), node_count: 4 }, -1) fails Invalid.negative_count(-1)
+}

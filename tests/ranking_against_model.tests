@@ -1,0 +1,36 @@
+import arborescence { NoTree, Problem, best_two, rank }
+import random { Rng }
+import ./model
+import ./samples { constrain, random_problem }
+
+fn expect_agreement(edit rng: Rng, problem: Problem) {
+  two = best_two(problem) catch NoTree(reason) {
+    expect rank(problem, rng.below(3)) fails NoTree(same) and same == reason
+    return
+  }
+
+  // With no limit, it lists each of the model's trees once, in order of cost.
+  expected = model.all_trees(problem)
+  all = rank(problem, Int.max_value())
+  expect all.trees.map(tree => tree.total) == expected.map(tree => tree.total)
+  expect expected.all(tree => all.trees.has(tree))
+  expect all.next_total is none
+  expect all.trees[0] == two.best and all.trees.get(1) == two.runner_up
+
+  // A limit only cuts that list short, even among ties.
+  count = rng.below(expected.size + 2)
+  cut = rank(problem, count)
+  expect cut.trees == all.trees.first_items(count)
+  expect cut.next_total == expected.get(count)?.total
+}
+
+test "small problems get the ranking that trying every tree gives" (seed: Int) {
+  var rng = random.new(seed)
+  for node_count in 1..=5 {
+    edge_count = rng.below(4 * node_count)
+    var problem = random_problem(edit rng, node_count, edge_count)
+    expect_agreement(edit rng, problem)
+    constrain(edit rng, edit problem)
+    expect_agreement(edit rng, problem)
+  }
+}
