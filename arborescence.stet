@@ -98,6 +98,7 @@ pub type Invalid =
   | no_such_root(Int)
   | wrong_price_count(Int)  // There are this many prices, and not one for each node.
   | negative_count(Int)
+  | negative_margin(i128)
 
 Invalid is Shown {
   fn text(self) -> Text {
@@ -107,6 +108,7 @@ Invalid is Shown {
       :no_such_root(node) => "the root {node} isn't a node"
       :wrong_price_count(count) => "there are {count} prices, and not one for each node"
       :negative_count(count) => "the count {count} is negative"
+      :negative_margin(margin) => "the margin {margin} is negative"
     }
   }
 }
@@ -139,13 +141,21 @@ pub fn best_two(problem: Problem) -> BestTwo fails Invalid | NoTree {
   BestTwo { best: problem.best_tree(solution), runner_up: problem.runner_up_tree(solution) }
 }
 
-// Lists the cheapest trees, up to `count` of them.
-pub fn rank(problem: Problem, count: Int) -> Ranking fails Invalid | NoTree {
+// Lists the cheapest trees, up to `count` of them, and none that costs over `margin` more than the
+// best. Raising either limit only adds trees at the end.
+pub fn rank(problem: Problem, count: Int, margin: i128? = none) -> Ranking fails Invalid | NoTree {
   problem.validate()
   if count < 0 { fail Invalid.negative_count(count) }
+  if margin is some(most) and most < 0 { fail Invalid.negative_margin(most) }
 
-  var ranker = Ranker.new(problem, cheapest(problem)), trees = List<Tree>()
-  while trees.size < count and ranker.next_total() is not none { trees.push(ranker.pop()) }
+  best = cheapest(problem)
+  var ranker = Ranker.new(problem, best), trees = List<Tree>()
+  while trees.size < count and ranker.next_total() is some(total) {
+    // Adding the margin to the best total could overflow.
+    if margin is some(most) and total - best.total > most { break }
+    trees.push(ranker.pop())
+  }
+
   Ranking { trees, next_total: ranker.next_total() }
 }
 

@@ -188,4 +188,5 @@ test "each refusal says what's wrong" {
   expect "{Invalid.no_such_root(9)}" == "the root 9 isn't a node"
   expect "{Invalid.wrong_price_count(2)}" == "there are 2 prices, and not one for each node"
   expect "{Invalid.negative_count(-1)}" == "the count -1 is negative"
+  expect "{Invalid.negative_margin(-2)}" == "the margin -2 is negative"
 }

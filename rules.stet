@@ -110,7 +110,7 @@ pub spec fn Problem.has_mistake(self, mistake: Invalid) -> Bool {
     :no_such_root(node) => @roots == :fixed(node) and not 0 <= node < @node_count
     :wrong_price_count(count) =>
       @roots is :priced(prices) and count == prices.size and count != @node_count
-    :negative_count(_) => false
+    :negative_count(_) | :negative_margin(_) => false
   }
 }
 

@@ -28,6 +28,21 @@ test "trees are listed up to the count, and the next total says what was cut" {
   expect summary(rank(graph_a(), 0)) == "next 12"
 }
 
+test "a tree is listed if it's just at the margin, but not if it's past it" {
+  expect summary(rank(graph_a(), 10, margin: 3)) == "[- 3 1] 12, [- 0 2] 15, next 21"
+  expect summary(rank(graph_a(), 10, margin: each(2, 0))) == "[- 3 1] 12, next 15"
+}
+
+test "the margin is exact, however large the numbers are" {
+  most = Int.max_value()
+  problem = problem_of(3, [(0, 1, most), (0, 2, most), (1, 2, 0)])
+  both = "[- 0 2] 9223372036854775807, [- 0 1] 18446744073709551614"
+  expect summary(rank(problem, most, margin: most)) == both
+  expect summary(rank(problem, most, margin: i128.max_value())) == both
+  expect summary(rank(problem, most, margin: most - 1))
+    == "[- 0 2] 9223372036854775807, next 18446744073709551614"
+}
+
 test "a ranking may move a free root, or add priced ones" {
   rows = [(0, 1, 1), (1, 2, 2), (2, 0, 4)]
   expect summary(rank(problem_of(3, rows, :free), 10)) == "[- 0 1] 3, [2 0 -] 5, [2 - 1] 6"
@@ -49,4 +64,11 @@ test "a negative count comes after the problem's mistakes, and before its lack o
   expect rank(Problem { ..graph_a(), required: [4] }, -1) fails Invalid.no_such_edge(4)
   expect rank(Problem { ..graph_a(), required: [2, 3] }, -1) fails Invalid.negative_count(-1)
   expect rank(Problem { ..graph_a(), node_count: 4 }, -1) fails Invalid.negative_count(-1)
+}
+
+test "so does a negative margin, which comes after a negative count" {
+  looped = Problem { ..graph_a(), required: [2, 3] }
+  expect rank(Problem { ..graph_a(), required: [4] }, 5, margin: -1) fails Invalid.no_such_edge(4)
+  expect rank(looped, each(5, 0), margin: -1) fails Invalid.negative_margin(-1)
+  expect rank(looped, -2, margin: -1) fails Invalid.negative_count(-2)
 }

@@ -22,6 +22,13 @@ fn expect_agreement(edit rng: Rng, problem: Problem) {
   cut = rank(problem, count)
   expect cut.trees == all.trees.first_items(count)
   expect cut.next_total == expected.get(count)?.total
+
+  // This margin is at a tree's total, or just short of it.
+  margin = max(expected[rng.below(expected.size)].total - two.best.total - rng.below(2), 0)
+  size = min(count, expected.count(tree => tree.total <= two.best.total + margin))
+  near = rank(problem, count, margin)
+  expect near.trees == all.trees[..size]
+  expect near.next_total == expected.get(size)?.total
 }
 
 test "small problems get the ranking that trying every tree gives" (seed: Int) {
