@@ -12,6 +12,7 @@ import ./solver/choices {
   Choices, arcs_as_tree, order_is_kept, roots_hang_from_top, sealed_nodes_never_end, tree_as_arcs,
 }
 import ./solver/contraction { root_groups_are_right }
+import ./solver/parallels { without_parallels }
 import ./solver/ranker { Ranker }
 import ./solver/solution { Solution, best_is_cheapest }
 
@@ -56,6 +57,11 @@ pub fn Tree.roots(self) -> List<Int> {
 
 // The runner-up may tie with the best tree. It's none if no other tree is permitted.
 pub data BestTwo { best: Tree, runner_up: Tree? }
+
+// What makes two trees different in a ranking.
+pub type Difference =
+  | edges    // Some node has a different incoming edge.
+  | parents  // Some node has a different parent, or is a root in just one of them.
 
 pub data Ranking {
   trees: List<Tree>,  // Cheapest first.
@@ -142,14 +148,25 @@ pub fn best_two(problem: Problem) -> BestTwo fails Invalid | NoTree {
 }
 
 // Lists the cheapest trees, up to `count` of them, and none that costs over `margin` more than the
-// best. Raising either limit only adds trees at the end.
-pub fn rank(problem: Problem, count: Int, margin: i128? = none) -> Ranking fails Invalid | NoTree {
+// best. Raising either limit only adds trees at the end. By parents, each choice of parents counts
+// once, as the cheapest tree that has them.
+pub fn rank(
+  problem: Problem,
+  count: Int,
+  margin: i128? = none,
+  differ_by: Difference = :edges,
+) -> Ranking fails Invalid | NoTree {
   problem.validate()
   if count < 0 { fail Invalid.negative_count(count) }
   if margin is some(most) and most < 0 { fail Invalid.negative_margin(most) }
 
   best = cheapest(problem)
-  var ranker = Ranker.new(problem, best), trees = List<Tree>()
+  ranked = match differ_by {
+    :edges => copy problem
+    :parents => without_parallels(problem, best.edges)
+  }
+
+  var ranker = Ranker.new(ranked, best), trees = List<Tree>()
   while trees.size < count and ranker.next_total() is some(total) {
     // Adding the margin to the best total could overflow.
     if margin is some(most) and total - best.total > most { break }

@@ -1,7 +1,7 @@
 // A slow model, written from the spec's words. It tries every way of giving each node an incoming
 // edge or none, and shares no code with the package.
 
-import arborescence { Clash, NoTree, Problem, Tree }
+import arborescence { Clash, Difference, NoTree, Problem, Tree }
 
 // Returns every permitted tree, cheapest first.
 pub fn all_trees(problem: Problem) -> List<Tree> {
@@ -16,6 +16,23 @@ pub fn all_trees(problem: Problem) -> List<Tree> {
   }
 
   assignments.filter_map(edges => as_tree(problem, edges)).sorted_by(tree => tree.total)
+}
+
+// The same, but by parents each choice of parents counts once, as the cheapest tree that has them.
+pub fn different_trees(problem: Problem, differ_by: Difference) -> List<Tree> {
+  var trees = List<Tree>()
+  for tree in all_trees(problem) {
+    if not trees.any(other => are_same(tree, other, differ_by)) { trees.push(tree) }
+  }
+
+  trees
+}
+
+pub fn are_same(a: Tree, b: Tree, differ_by: Difference) -> Bool {
+  match differ_by {
+    :edges => a.edges == b.edges
+    :parents => a.parents == b.parents
+  }
 }
 
 fn as_tree(problem: Problem, edges: [Int?]) -> Tree? {
