@@ -2,6 +2,7 @@
 // leaves two smaller regions, as in Lawler's method, and each costs one call of `best_two`.
 
 import ../arborescence { Problem, Tree, best_two }
+import ./narrowing { answer_carries_over, obeys, share_graph, tree_carries_over }
 
 // An edge that a region requires or forbids. Regions share the decisions that were made before they
 // split, since a copy for each could take memory for the square of their number.
@@ -21,19 +22,41 @@ pub fn Region.whole(take best: Tree) -> Region {
 
 // Shares out the region's trees, apart from the cheapest. A share that would be empty is none.
 pub fn Region.split(self, problem: Problem) -> (Region?, Region?) {
+  proved require problem.is_valid(), @is_sound(problem)
+  claim if result.0 is some(share) { share.is_sound(problem) }
+  claim if result.1 is some(share) { share.is_sound(problem) }
+  claim every rival: [Int?] {
+    if problem.permits(rival) {
+      Int(is_in(result.0, rival)) + Int(is_in(result.1, rival))
+        == Int(@has(rival) and rival != @cheapest.edges)
+    }
+  }
+
+  claim never panics
+  claim terminates
+
   cheapest = @cheapest.edges
   listed = @listed else return (Region.of(problem, @decisions, cheapest), none)
 
   // An edge that only one of the two trees has leaves each share with just one listed tree.
-  (edge, having, lacking) = tell_apart(listed, cheapest)
+  (edge, having, lacking) = tell_apart(problem, listed, cheapest)
   required = Frozen.of(Decision { edge, is_required: true, earlier: @decisions })
   forbidden = Frozen.of(Decision { edge, is_required: false, earlier: @decisions })
   (Region.of(problem, required, having), Region.of(problem, forbidden, lacking))
 }
 
 // Returns an edge that just one of two different trees has, then that tree, and then the other.
-fn tell_apart(a: [Int?], b: [Int?]) -> (Int, [Int?], [Int?]) {
+fn tell_apart(problem: Problem, a: [Int?], b: [Int?]) -> (Int, [Int?], [Int?]) {
+  proved require problem.permits(a), problem.permits(b), a != b
+  claim (result.1 == a and result.2 == b) or (result.1 == b and result.2 == a)
+  claim result.1.has(some(result.0)) and not result.2.has(some(result.0))
+  claim 0 <= result.0 < problem.edges.size
+  claim never panics
+  claim terminates
+
   for node, incoming in a {
+    invariant every done in 0..node { a[done] == b[done] }
+
     if incoming == b[node] { continue }
     if incoming is some(edge) { return (edge, a, b) }
     if b[node] is some(edge) { return (edge, b, a) }
@@ -44,16 +67,57 @@ fn tell_apart(a: [Int?], b: [Int?]) -> (Int, [Int?], [Int?]) {
 
 // Returns none if no tree but the listed one keeps to the decisions.
 fn Region.of(problem: Problem, take decisions: Frozen<Decision>?, listed: [Int?]) -> Region? {
-  two = best_two(narrow(problem, decisions)) catch _ { panic("the listed tree is permitted") }
+  proved require problem.is_valid(), are_on_edges(problem, decisions)
+  proved require problem.permits(listed), keeps_to(decisions, listed)
+  claim if result is some(region) { region.is_sound(problem) }
+  claim every rival: [Int?] {
+    if problem.permits(rival) {
+      is_in(result, rival) == (keeps_to(old decisions, rival) and rival != listed)
+    }
+  }
+
+  claim never panics
+  claim terminates
+
+  narrowed = narrow(problem, decisions)
+  prove narrowed.permits(listed)
+  two = best_two(narrowed) catch _ { panic("the listed tree is permitted") }
 
   // In a tie, the listed tree needn't be the one that the solver puts first.
   cheapest = if two.best.edges == listed { try two.runner_up } else { two.best }
+  prove narrowed.accepts(cheapest) and cheapest.edges != listed
+  proof answer_carries_over(narrowed, problem, cheapest)
+  prove every rival: [Int?] {
+    if problem.permits(rival) and keeps_to(decisions, rival) and rival != listed {
+      cheapest.total <= problem.total(rival)
+    }
+  } by {
+    tree_carries_over(problem, narrowed, rival)
+  }
+
   Region { decisions, listed: copy listed, cheapest }
 }
 
 fn narrow(problem: Problem, decisions: Frozen<Decision>?) -> Problem {
+  proved require problem.is_valid(), are_on_edges(problem, decisions)
+  claim result.is_valid() and share_graph(problem, result)
+  claim every rival: [Int?] {
+    result.permits(rival) == (problem.permits(rival) and keeps_to(decisions, rival))
+  }
+
+  claim never panics
+  claim terminates
+
   var narrowed = copy problem, rest = copy decisions
   while rest is some(decision) {
+    invariant narrowed.is_valid() and share_graph(problem, narrowed) and are_on_edges(problem, rest)
+    invariant every rival: [Int?] {
+      (obeys(narrowed, rival) and keeps_to(rest, rival))
+        == (obeys(problem, rival) and keeps_to(decisions, rival))
+    }
+
+    decreases count_of(rest)
+
     if decision.is_required {
       narrowed.required.push(decision.edge)
     } else {
@@ -63,5 +127,47 @@ fn narrow(problem: Problem, decisions: Frozen<Decision>?) -> Problem {
     rest = decision.earlier
   }
 
+  prove every rival: [Int?] {
+    narrowed.permits(rival) == (problem.permits(rival) and keeps_to(decisions, rival))
+  } by {
+    if problem.permits(rival) { tree_carries_over(problem, narrowed, rival) }
+    if narrowed.permits(rival) { tree_carries_over(narrowed, problem, rival) }
+  }
+
   narrowed
+}
+
+// Whether a permitted tree is one of the region's.
+pub spec fn Region.has(self, edges: [Int?]) -> Bool {
+  keeps_to(@decisions, edges) and not (@listed is some(listed) and listed == edges)
+}
+
+pub spec fn is_in(region: Region?, edges: [Int?]) -> Bool { region is some(r) and r.has(edges) }
+
+// Whether `cheapest` is the cheapest of the region's trees, and `listed` keeps to its decisions.
+pub spec fn Region.is_sound(self, problem: Problem) -> Bool {
+  are_on_edges(problem, @decisions)
+    and (if @listed is some(listed) { problem.permits(listed) and keeps_to(@decisions, listed) })
+    and problem.accepts(@cheapest)
+    and @has(@cheapest.edges)
+    and every rival: [Int?] {
+      if problem.permits(rival) and @has(rival) { @cheapest.total <= problem.total(rival) }
+    }
+}
+
+spec fn keeps_to(decisions: Frozen<Decision>?, edges: [Int?]) -> Bool {
+  decision = decisions else return true
+  edges.has(some(decision.edge)) == decision.is_required and keeps_to(decision.earlier, edges)
+}
+
+spec fn are_on_edges(problem: Problem, decisions: Frozen<Decision>?) -> Bool {
+  decision = decisions else return true
+  0 <= decision.edge < problem.edges.size and are_on_edges(problem, decision.earlier)
+}
+
+spec fn count_of(decisions: Frozen<Decision>?) -> Int {
+  claim result >= 0
+
+  decision = decisions else return 0
+  1 + count_of(decision.earlier)
 }
