@@ -163,7 +163,7 @@ pub fn rank(
   best = cheapest(problem)
   ranked = match differ_by {
     :edges => copy problem
-    :parents => without_parallels(problem, best.edges)
+    :parents => without_parallels(problem, best)
   }
 
   var ranker = Ranker.new(ranked, best), trees = List<Tree>()

@@ -96,6 +96,22 @@ pub spec fn Problem.is_runner_up(self, runner_up: Tree?, best: [Int?]) -> Bool {
   }
 }
 
+// Whether two trees count as one in a ranking.
+pub spec fn Problem.are_same(self, a: [Int?], b: [Int?], differ_by: Difference) -> Bool {
+  match differ_by {
+    :edges => a == b
+    :parents => @have_same_parents(a, b)
+  }
+}
+
+pub spec fn Problem.have_same_parents(self, a: [Int?], b: [Int?]) -> Bool {
+  a.size == b.size and every node in 0..a.size { @parent(a[node]) == @parent(b[node]) }
+}
+
+pub spec fn Problem.parent(self, incoming: Int?) -> Int? {
+  if incoming is some(edge) { @source(edge) } else { none }
+}
+
 pub spec fn Problem.has_tree(self) -> Bool {
   any edges: [Int?] { @permits(edges) }
 }

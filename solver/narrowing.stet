@@ -1,7 +1,7 @@
 // Shows that required and forbidden edges only rule trees out, and change nothing else about them.
 // This file is only here for its proofs.
 
-import ../arborescence { Problem, Tree }
+import ../arborescence { Difference, Problem, Tree }
 
 // Whether two problems differ only in the edges that they require and forbid.
 pub spec fn share_graph(a: Problem, b: Problem) -> Bool {
@@ -12,6 +12,35 @@ pub spec fn share_graph(a: Problem, b: Problem) -> Bool {
 pub spec fn obeys(problem: Problem, edges: [Int?]) -> Bool {
   (every edge in problem.required { edges.has(some(edge)) })
     and every edge in problem.forbidden { not edges.has(some(edge)) }
+}
+
+// Of each set of a problem's trees that count as the same, `ranked` permits one, and the cheapest.
+pub spec fn picks_one_of_each(ranked: Problem, problem: Problem, differ_by: Difference) -> Bool {
+  share_graph(problem, ranked)
+    and (every edges: [Int?] {
+      if ranked.permits(edges) { problem.permits(edges) }
+    })
+    and (every rival: [Int?] {
+      if problem.permits(rival) { has_stand_in(ranked, problem, differ_by, rival) }
+    })
+    and every a: [Int?] {
+      every b: [Int?] {
+        if ranked.permits(a) and ranked.permits(b) and problem.are_same(a, b, differ_by) { a == b }
+      }
+    }
+}
+
+pub spec fn has_stand_in(
+  ranked: Problem,
+  problem: Problem,
+  differ_by: Difference,
+  rival: [Int?],
+) -> Bool {
+  any edges: [Int?] {
+    ranked.permits(edges)
+      and problem.are_same(edges, rival, differ_by)
+      and problem.total(edges) <= problem.total(rival)
+  }
 }
 
 pub proof fn tree_carries_over(a: Problem, b: Problem, edges: [Int?]) {

@@ -1,24 +1,67 @@
 // Ranking by parents is ranking by edges, once each node has just one edge from each parent.
 
-import ../arborescence { Problem }
+part proofs/parallels
+
+import ../arborescence { Problem, Tree, root_count }
+import ./narrowing { has_stand_in, picks_one_of_each, share_graph, tree_carries_over }
 
 // Forbids all but the cheapest of each set of parallel edges. The best tree keeps its own edges,
 // which include the required ones.
-pub fn without_parallels(problem: Problem, best: [Int?]) -> Problem {
-  kept = kept_edges(problem, best)
+pub fn without_parallels(problem: Problem, best: Tree) -> Problem {
+  proved require problem.is_valid(), problem.is_best(best)
+  claim result.is_valid() and result.permits(best.edges)
+  claim picks_one_of_each(result, problem, :parents)
+  claim never panics
+  claim terminates
+
+  kept = kept_edges(problem, best.edges)
   var forbidden = List<Int>()
   for index, edge in problem.edges {
+    invariant every other: Int {
+      forbidden.has(other) == (0 <= other < index and kept.get(ends_of(problem, other)) != other)
+    }
+
     if kept.get((edge.from, edge.to)) != index { forbidden.push(index) }
   }
 
-  Problem { ..problem, forbidden }
+  thinned = Problem { ..problem, forbidden }
+  prove is_thinned(thinned, problem, best, kept)
+  proof tree_carries_over(problem, thinned, best.edges)
+  prove every edges: [Int?] {
+    if thinned.permits(edges) { problem.permits(edges) }
+  } by {
+    tree_carries_over(thinned, problem, edges)
+  }
+
+  prove every rival: [Int?] {
+    if problem.permits(rival) { has_stand_in(thinned, problem, :parents, rival) }
+  } by {
+    every_tree_has_a_stand_in(thinned, problem, best, kept, rival)
+  }
+
+  prove every a: [Int?] {
+    every b: [Int?] {
+      if thinned.permits(a) and thinned.permits(b) and problem.have_same_parents(a, b) { a == b }
+    }
+  } by {
+    parents_fix_the_edges(thinned, problem, best, kept, a, b)
+  }
+
+  thinned
 }
 
 // Returns the edge to keep for each parent and child, unless all of theirs are forbidden.
 fn kept_edges(problem: Problem, best: [Int?]) -> Map<(Int, Int), Int> {
+  proved require problem.is_valid(), best.size == problem.node_count
+  claim keeps_cheapest(problem, best, result, problem.edges.size)
+  claim never panics
+  claim terminates
+
   forbidden = Set.of(problem.forbidden)
   var kept = Map<(Int, Int), Int>()
   for index, edge in problem.edges {
+    invariant keeps_cheapest(problem, best, kept, index)
+
     if forbidden.has(index) { continue }
     ends = (edge.from, edge.to)
     if kept.get(ends) is some(other) and best[edge.to] != index {
