@@ -9,9 +9,11 @@ part rules
 must not panic
 
 import ./solver/choices {
-  Choices, arcs_as_tree, order_is_kept, roots_hang_from_top, sealed_nodes_never_end, tree_as_arcs,
+  Choices, arcs_as_tree, order_is_kept, roots_hang_from_top, sealed_nodes_never_end,
+  total_is_bounded, tree_as_arcs,
 }
 import ./solver/contraction { root_groups_are_right }
+import ./solver/narrowing { best_carries_over, ranking_carries_over }
 import ./solver/parallels { without_parallels }
 import ./solver/ranker { Ranker }
 import ./solver/solution { Solution, best_is_cheapest }
@@ -156,19 +158,68 @@ pub fn rank(
   margin: i128? = none,
   differ_by: Difference = :edges,
 ) -> Ranking fails Invalid | NoTree {
+  spec is_valid = problem.is_valid() and are_valid_limits(count, margin)
+
+  claim (fails Invalid) == not is_valid
+  claim (fails NoTree) == (is_valid and not problem.has_tree())
+  claim if fails Invalid(mistake) {
+    if problem.is_valid() {
+      is_negative_limit(mistake, count, margin)
+    } else {
+      problem.has_mistake(mistake)
+    }
+  }
+
+  claim if fails NoTree(reason) { problem.is_explained_by(reason) }
+  claim if succeeds {
+    problem.is_ranking(result, differ_by) and result.stops_at(count, margin)
+  }
+
+  claim if succeeds and count > 0 { result.trees.size > 0 and problem.is_best(result.trees[0]) }
+  claim never panics
+  claim terminates
+
   problem.validate()
   if count < 0 { fail Invalid.negative_count(count) }
   if margin is some(most) and most < 0 { fail Invalid.negative_margin(most) }
 
   best = cheapest(problem)
-  ranked = match differ_by {
-    :edges => copy problem
-    :parents => without_parallels(problem, best)
-  }
+  if differ_by is :edges { return problem.rank_by_edges(best, count, margin) }
+  thinned = without_parallels(problem, best)
+  proof best_carries_over(thinned, problem, best)
+  ranking = thinned.rank_by_edges(best, count, margin)
+  proof ranking_carries_over(thinned, problem, ranking)
+  ranking
+}
 
-  var ranker = Ranker.new(ranked, best), trees = List<Tree>()
+fn Problem.rank_by_edges(self, best: Tree, count: Int, margin: i128?) -> Ranking {
+  proved require @is_valid(), @is_best(best), are_valid_limits(count, margin)
+  claim @is_ranking(result, :edges) and result.stops_at(count, margin)
+  claim if count > 0 { result.trees.first() == best }
+  claim never panics
+  claim terminates
+
+  proof total_is_bounded(self, best.edges)
+  var ranker = Ranker.new(self, best), trees = List<Tree>()
   while trees.size < count and ranker.next_total() is some(total) {
+    invariant ranker.problem == self and trees.size <= count
+    invariant (trees.first() else ranker.next()) == best
+    invariant @are_in_order(trees, :edges)
+    invariant every rival: [Int?] { ranker.has(rival) == @is_unlisted(rival, trees, :edges) }
+    invariant every tree in trees {
+      @accepts(tree) and every rival: [Int?] {
+        if ranker.has(rival) { tree.total <= @total(rival) }
+      }
+    }
+
+    invariant if margin is some(most) {
+      every tree in trees { tree.total <= best.total + most }
+    }
+
+    decreases count - trees.size
+
     // Adding the margin to the best total could overflow.
+    proof if ranker.next() is some(next) { total_is_bounded(self, next.edges) }
     if margin is some(most) and total - best.total > most { break }
     trees.push(ranker.pop())
   }

@@ -96,6 +96,68 @@ pub spec fn Problem.is_runner_up(self, runner_up: Tree?, best: [Int?]) -> Bool {
   }
 }
 
+// Whether these are the cheapest different trees, in order, and the next total is exact.
+pub spec fn Problem.is_ranking(self, ranking: Ranking, differ_by: Difference) -> Bool {
+  (every tree in ranking.trees { @accepts(tree) and @is_cheapest_of_its_kind(tree, differ_by) })
+    and @are_in_order(ranking.trees, differ_by)
+    and @is_next_total(ranking.next_total, ranking.trees, differ_by)
+}
+
+pub spec fn Problem.is_cheapest_of_its_kind(self, tree: Tree, differ_by: Difference) -> Bool {
+  every rival: [Int?] {
+    if @permits(rival) and @are_same(tree.edges, rival, differ_by) { tree.total <= @total(rival) }
+  }
+}
+
+// Whether each tree differs from all those before it, and costs no less.
+pub spec fn Problem.are_in_order(self, trees: [Tree], differ_by: Difference) -> Bool {
+  every at, tree in trees {
+    every earlier in 0..at {
+      trees[earlier].total <= tree.total
+        and not @are_same(trees[earlier].edges, tree.edges, differ_by)
+    }
+  }
+}
+
+// Whether it's the lowest total of the unlisted trees, and no listed one costs more, or is none
+// when they're all listed.
+pub spec fn Problem.is_next_total(self, next: i128?, trees: [Tree], differ_by: Difference) -> Bool {
+  total = next else return every rival: [Int?] { not @is_unlisted(rival, trees, differ_by) }
+  (any rival: [Int?] {
+    @is_unlisted(rival, trees, differ_by) and total == @total(rival)
+  })
+    and (every rival: [Int?] {
+      if @is_unlisted(rival, trees, differ_by) { total <= @total(rival) }
+    })
+    and every tree in trees { tree.total <= total }
+}
+
+// Whether a tree is permitted, and differs from all those listed.
+pub spec fn Problem.is_unlisted(self, edges: [Int?], trees: [Tree], differ_by: Difference) -> Bool {
+  @permits(edges) and every tree in trees { not @are_same(tree.edges, edges, differ_by) }
+}
+
+// Whether the list keeps within the count and the margin, and only stops at one of them or when no
+// tree is left.
+pub spec fn Ranking.stops_at(self, count: Int, margin: i128?) -> Bool {
+  @trees.size <= count
+    and (every tree in @trees { @is_within(tree.total, margin) })
+    and if @next_total is some(total) { @trees.size == count or not @is_within(total, margin) }
+}
+
+pub spec fn Ranking.is_within(self, total: Int, margin: i128?) -> Bool {
+  if margin is some(most) and @trees.size > 0 { total <= @trees[0].total + most }
+}
+
+pub spec fn are_valid_limits(count: Int, margin: i128?) -> Bool {
+  count >= 0 and if margin is some(most) { most >= 0 }
+}
+
+pub spec fn is_negative_limit(mistake: Invalid, count: Int, margin: i128?) -> Bool {
+  (mistake == :negative_count(count) and count < 0)
+    or (mistake is :negative_margin(most) and margin == most and most < 0)
+}
+
 // Whether two trees count as one in a ranking.
 pub spec fn Problem.are_same(self, a: [Int?], b: [Int?], differ_by: Difference) -> Bool {
   match differ_by {

@@ -1,7 +1,7 @@
 // Shows that required and forbidden edges only rule trees out, and change nothing else about them.
 // This file is only here for its proofs.
 
-import ../arborescence { Difference, Problem, Tree }
+import ../arborescence { Problem, Ranking, Tree }
 
 // Whether two problems differ only in the edges that they require and forbid.
 pub spec fn share_graph(a: Problem, b: Problem) -> Bool {
@@ -14,33 +14,29 @@ pub spec fn obeys(problem: Problem, edges: [Int?]) -> Bool {
     and every edge in problem.forbidden { not edges.has(some(edge)) }
 }
 
-// Of each set of a problem's trees that count as the same, `ranked` permits one, and the cheapest.
-pub spec fn picks_one_of_each(ranked: Problem, problem: Problem, differ_by: Difference) -> Bool {
-  share_graph(problem, ranked)
+// Whether, for each choice of parents that the problem permits, `thinned` permits just one tree,
+// and that's the cheapest.
+pub spec fn picks_one_of_each(thinned: Problem, problem: Problem) -> Bool {
+  share_graph(problem, thinned)
     and (every edges: [Int?] {
-      if ranked.permits(edges) { problem.permits(edges) }
+      if thinned.permits(edges) { problem.permits(edges) }
     })
     and (every rival: [Int?] {
-      if problem.permits(rival) { has_stand_in(ranked, problem, differ_by, rival) }
+      if problem.permits(rival) {
+        any edges: [Int?] { stands_in(thinned, problem, edges, rival) }
+      }
     })
     and every a: [Int?] {
       every b: [Int?] {
-        if ranked.permits(a) and ranked.permits(b) and problem.are_same(a, b, differ_by) { a == b }
+        if thinned.permits(a) and thinned.permits(b) and problem.have_same_parents(a, b) { a == b }
       }
     }
 }
 
-pub spec fn has_stand_in(
-  ranked: Problem,
-  problem: Problem,
-  differ_by: Difference,
-  rival: [Int?],
-) -> Bool {
-  any edges: [Int?] {
-    ranked.permits(edges)
-      and problem.are_same(edges, rival, differ_by)
-      and problem.total(edges) <= problem.total(rival)
-  }
+pub spec fn stands_in(thinned: Problem, problem: Problem, edges: [Int?], rival: [Int?]) -> Bool {
+  thinned.permits(edges)
+    and problem.have_same_parents(edges, rival)
+    and problem.total(edges) <= problem.total(rival)
 }
 
 pub proof fn tree_carries_over(a: Problem, b: Problem, edges: [Int?]) {
@@ -73,5 +69,59 @@ proof fn walk_carries_over(a: Problem, b: Problem, edges: [Int?], node: Int, lim
 
   if edges[node] is some(edge) {
     walk_carries_over(a, b, edges, a.edges[edge].from, limit - 1)
+  }
+}
+
+pub proof fn best_carries_over(thinned: Problem, problem: Problem, best: Tree) {
+  require picks_one_of_each(thinned, problem), problem.is_best(best), thinned.permits(best.edges)
+  claim thinned.is_best(best)
+
+  answer_carries_over(problem, thinned, best)
+  prove every rival: [Int?] {
+    if thinned.permits(rival) { best.total <= thinned.total(rival) }
+  } by {
+    tree_carries_over(thinned, problem, rival)
+  }
+}
+
+pub proof fn ranking_carries_over(thinned: Problem, problem: Problem, ranking: Ranking) {
+  require picks_one_of_each(thinned, problem), thinned.is_ranking(ranking, :edges)
+  claim problem.is_ranking(ranking, :parents)
+
+  trees = ranking.trees
+  prove every tree in trees { problem.accepts(tree) } by {
+    answer_carries_over(thinned, problem, tree)
+  }
+
+  prove every tree in trees { problem.is_cheapest_of_its_kind(tree, :parents) } by {
+    prove every rival: [Int?] {
+      every edges: [Int?] {
+        if stands_in(thinned, problem, edges, rival)
+            and problem.have_same_parents(tree.edges, rival) {
+          edges == tree.edges
+        }
+      }
+    } by {
+      prove problem.have_same_parents(tree.edges, edges)
+    }
+  }
+
+  prove problem.are_in_order(trees, :parents)
+  prove every edges: [Int?] {
+    if thinned.is_unlisted(edges, trees, :edges) {
+      problem.is_unlisted(edges, trees, :parents) and problem.total(edges) == thinned.total(edges)
+    }
+  } by {
+    tree_carries_over(thinned, problem, edges)
+  }
+
+  prove every rival: [Int?] {
+    if problem.is_unlisted(rival, trees, :parents) {
+      ranking.next_total is some(total) and total <= problem.total(rival)
+    }
+  } by {
+    prove every edges: [Int?] {
+      if stands_in(thinned, problem, edges, rival) { thinned.is_unlisted(edges, trees, :edges) }
+    }
   }
 }

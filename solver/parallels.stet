@@ -3,14 +3,14 @@
 part proofs/parallels
 
 import ../arborescence { Problem, Tree, root_count }
-import ./narrowing { has_stand_in, picks_one_of_each, share_graph, tree_carries_over }
+import ./narrowing { picks_one_of_each, share_graph, stands_in, tree_carries_over }
 
 // Forbids all but the cheapest of each set of parallel edges. The best tree keeps its own edges,
 // which include the required ones.
 pub fn without_parallels(problem: Problem, best: Tree) -> Problem {
   proved require problem.is_valid(), problem.is_best(best)
   claim result.is_valid() and result.permits(best.edges)
-  claim picks_one_of_each(result, problem, :parents)
+  claim picks_one_of_each(result, problem)
   claim never panics
   claim terminates
 
@@ -34,7 +34,9 @@ pub fn without_parallels(problem: Problem, best: Tree) -> Problem {
   }
 
   prove every rival: [Int?] {
-    if problem.permits(rival) { has_stand_in(thinned, problem, :parents, rival) }
+    if problem.permits(rival) {
+      stands_in(thinned, problem, stand_in(problem, kept, rival), rival)
+    }
   } by {
     every_tree_has_a_stand_in(thinned, problem, best, kept, rival)
   }

@@ -63,7 +63,7 @@ proof fn every_tree_has_a_stand_in(
   rival: [Int?],
 ) {
   require is_thinned(thinned, problem, best, kept), problem.permits(rival)
-  claim has_stand_in(thinned, problem, :parents, rival)
+  claim stands_in(thinned, problem, stand_in(problem, kept, rival), rival)
 
   edges = stand_in(problem, kept, rival)
   prove problem.have_same_parents(edges, rival)

@@ -90,7 +90,7 @@ proof fn has_a_root(problem: Problem, edges: [Int?], node: Int, limit: Int) {
   }
 }
 
-proof fn total_is_bounded(problem: Problem, edges: [Int?]) {
+pub proof fn total_is_bounded(problem: Problem, edges: [Int?]) {
   claim -(1 << 63) * edges.size <= problem.total(edges) <= (1 << 63) * edges.size
 
   sum_bounds(range_list(0, edges.size), node => problem.cost_at(edges, node), -(1 << 63), 1 << 63)
