@@ -196,6 +196,10 @@ fn Problem.rank_by_edges(self, best: Tree, count: Int, margin: i128?) -> Ranking
   proved require @is_valid(), @is_best(best), are_valid_limits(count, margin)
   claim @is_ranking(result, :edges) and result.stops_at(count, margin)
   claim if count > 0 { result.trees.first() == best }
+  claim if result.trees.size > 1 and best_two(self) returns two and two.best == best {
+    two.runner_up == result.trees[1]
+  }
+
   claim never panics
   claim terminates
 
@@ -204,6 +208,11 @@ fn Problem.rank_by_edges(self, best: Tree, count: Int, margin: i128?) -> Ranking
   while trees.size < count and ranker.next_total() is some(total) {
     invariant ranker.problem == self and trees.size <= count
     invariant (trees.first() else ranker.next()) == best
+    invariant trees.size > 0 or ranker.is_new()
+    invariant if trees.size > 0 and best_two(self) returns two and two.best == best {
+      (trees.get(1) else ranker.next()) == two.runner_up
+    }
+
     invariant @are_in_order(trees, :edges)
     invariant every rival: [Int?] { ranker.has(rival) == @is_unlisted(rival, trees, :edges) }
     invariant every tree in trees {

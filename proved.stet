@@ -1,7 +1,9 @@
 // Harms that must never happen, in terms of what a caller reads and not of the rules in rules.stet.
 // This file is only here for its proofs.
 
-import ./arborescence { Invalid, NoTree, Problem, Tree, best_two, cheapest }
+import ./arborescence {
+  Difference, Invalid, NoTree, Problem, Tree, are_valid_limits, best_two, cheapest, rank,
+}
 import ./solver/constraints { no_other_root }
 
 pub fn parents_are_other_nodes(problem: Problem) -> Tree {
@@ -65,4 +67,35 @@ pub fn children_of_the_root_are_reachable(problem: Problem, index: Size) -> Bool
   }
 
   true
+}
+
+// Even in a tie, `cheapest` gives the first tree, and by edges the runner-up is the second.
+pub proof fn ranking_begins_as_the_other_calls_do(
+  problem: Problem,
+  count: Int,
+  margin: i128?,
+  differ_by: Difference,
+) {
+  claim if count > 0 and rank(problem, count, margin, differ_by) returns ranking {
+    ranking.trees.first() == cheapest(problem)
+  }
+
+  claim if rank(problem, count, margin, :edges) returns ranking and ranking.trees.size > 1 {
+    best_two(problem).runner_up == ranking.trees[1]
+  }
+}
+
+pub proof fn ranking_is_refused_alike(
+  problem: Problem,
+  count: Int,
+  margin: i128?,
+  differ_by: Difference,
+) {
+  claim if cheapest(problem) fails Invalid(mistake) {
+    rank(problem, count, margin, differ_by) fails Invalid(other) and other == mistake
+  }
+
+  claim if are_valid_limits(count, margin) and cheapest(problem) fails NoTree(reason) {
+    rank(problem, count, margin, differ_by) fails NoTree(other) and other == reason
+  }
 }

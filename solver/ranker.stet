@@ -1,7 +1,7 @@
 // Hands out a problem's trees one at a time, cheapest first. It isn't told how many are wanted, so
 // that can't change the order of tied trees.
 
-import ../arborescence { Problem, Tree }
+import ../arborescence { Problem, Tree, best_two }
 import ./region { Region, is_in }
 
 // Each tree that's left is in exactly one region, and no region is empty.
@@ -17,7 +17,7 @@ fn is_cheaper(a: Region, b: Region) -> Bool { a.cheapest.total < b.cheapest.tota
 // `best` comes out first, whichever other trees tie with it.
 pub fn Ranker.new(take problem: Problem, take best: Tree) -> Ranker {
   proved require problem.is_valid(), problem.is_best(best)
-  claim result.problem == old problem and result.next() == old best
+  claim result.problem == old problem and result.next() == old best and result.is_new()
   claim every rival: [Int?] { result.has(rival) == (old problem).permits(rival) }
   claim never panics
   claim terminates
@@ -29,8 +29,12 @@ pub fn Ranker.new(take problem: Problem, take best: Tree) -> Ranker {
 
 // Returns the lowest total of the trees that are left, if there are any.
 pub fn Ranker.next_total(self) -> i128? {
-  claim result == @next()?.total
-  claim if @next() is some(tree) { @problem.accepts(tree) and @has(tree.edges) }
+  claim if @next() is some(tree) {
+    result == tree.total and @problem.accepts(tree) and @has(tree.edges)
+  } else {
+    result is none
+  }
+
   claim every rival: [Int?] {
     if @has(rival) { result is some(total) and total <= @problem.total(rival) }
   }
@@ -47,6 +51,10 @@ pub fn Ranker.pop(edit self) -> Tree {
   claim (old self).next() == result and @problem == old @problem
   claim every rival: [Int?] {
     @has(rival) == ((old self).has(rival) and rival != result.edges)
+  }
+
+  claim if (old self).is_new() and best_two(@problem) returns two and two.best == result {
+    @next() == two.runner_up
   }
 
   claim never panics
@@ -94,6 +102,9 @@ pub spec fn Ranker.has(self, edges: [Int?]) -> Bool {
 
 // The tree that's handed out next.
 pub spec fn Ranker.next(self) -> Tree? { @regions.items().first()?.cheapest }
+
+// Whether no tree has been handed out.
+pub spec fn Ranker.is_new(self) -> Bool { @regions.items() is [region] and region.is_whole() }
 
 spec fn holders(regions: [Region], edges: [Int?]) -> Int {
   regions.count(region => region.has(edges))

@@ -32,6 +32,10 @@ pub fn Region.split(self, problem: Problem) -> (Region?, Region?) {
     }
   }
 
+  claim if @is_whole() and best_two(problem) returns two and two.best == @cheapest {
+    result.0?.cheapest == two.runner_up and result.1 is none
+  }
+
   claim never panics
   claim terminates
 
@@ -76,6 +80,10 @@ fn Region.of(problem: Problem, take decisions: Frozen<Decision>?, listed: [Int?]
     }
   }
 
+  claim if old decisions is none and best_two(problem) returns two and two.best.edges == listed {
+    result?.cheapest == two.runner_up
+  }
+
   claim never panics
   claim terminates
 
@@ -101,6 +109,7 @@ fn Region.of(problem: Problem, take decisions: Frozen<Decision>?, listed: [Int?]
 fn narrow(problem: Problem, decisions: Frozen<Decision>?) -> Problem {
   proved require problem.is_valid(), are_on_edges(problem, decisions)
   claim result.is_valid() and share_graph(problem, result)
+  claim if decisions is none { identical(result, problem) }
   claim every rival: [Int?] {
     result.permits(rival) == (problem.permits(rival) and keeps_to(decisions, rival))
   }
@@ -111,6 +120,7 @@ fn narrow(problem: Problem, decisions: Frozen<Decision>?) -> Problem {
   var narrowed = copy problem, rest = copy decisions
   while rest is some(decision) {
     invariant narrowed.is_valid() and share_graph(problem, narrowed) and are_on_edges(problem, rest)
+    invariant if decisions is none { rest is none and identical(narrowed, problem) }
     invariant every rival: [Int?] {
       (obeys(narrowed, rival) and keeps_to(rest, rival))
         == (obeys(problem, rival) and keeps_to(decisions, rival))
@@ -141,6 +151,8 @@ fn narrow(problem: Problem, decisions: Frozen<Decision>?) -> Problem {
 pub spec fn Region.has(self, edges: [Int?]) -> Bool {
   keeps_to(@decisions, edges) and not (@listed is some(listed) and listed == edges)
 }
+
+pub spec fn Region.is_whole(self) -> Bool { @decisions is none and @listed is none }
 
 pub spec fn is_in(region: Region?, edges: [Int?]) -> Bool { region is some(r) and r.has(edges) }
 
