@@ -9,8 +9,7 @@ part rules
 must not panic
 
 import ./solver/choices {
-  Choices, arcs_as_tree, order_is_kept, roots_hang_from_top, sealed_nodes_never_end,
-  total_is_bounded, tree_as_arcs,
+  Choices, arcs_as_tree, order_is_kept, roots_hang_from_top, sealed_nodes_never_end, tree_as_arcs,
 }
 import ./solver/contraction { root_groups_are_right }
 import ./solver/narrowing { best_carries_over, ranking_carries_over }
@@ -176,6 +175,12 @@ pub fn rank(
   }
 
   claim if succeeds and count > 0 { result.trees.size > 0 and problem.is_best(result.trees[0]) }
+
+  // The limits have no say in which tree comes where.
+  claim if succeeds and problem.ranker(differ_by) returns start {
+    every at, tree in result.trees { start.after(at)?.next() == tree }
+  }
+
   claim never panics
   claim terminates
 
@@ -183,57 +188,19 @@ pub fn rank(
   if count < 0 { fail Invalid.negative_count(count) }
   if margin is some(most) and most < 0 { fail Invalid.negative_margin(most) }
 
-  best = cheapest(problem)
-  if differ_by is :edges { return problem.rank_by_edges(best, count, margin) }
-  thinned = without_parallels(problem, best)
-  proof best_carries_over(thinned, problem, best)
-  ranking = thinned.rank_by_edges(best, count, margin)
-  proof ranking_carries_over(thinned, problem, ranking)
+  ranker = problem.ranker(differ_by)
+  spec ranked = ranker.problem
+  ranking = ranker.list(count, margin)
+  proof if differ_by is :parents { ranking_carries_over(ranked, problem, ranking) }
   ranking
 }
 
-fn Problem.rank_by_edges(self, best: Tree, count: Int, margin: i128?) -> Ranking {
-  proved require @is_valid(), @is_best(best), are_valid_limits(count, margin)
-  claim @is_ranking(result, :edges) and result.stops_at(count, margin)
-  claim if count > 0 { result.trees.first() == best }
-  claim if result.trees.size > 1 and best_two(self) returns two and two.best == best {
-    two.runner_up == result.trees[1]
-  }
-
-  claim never panics
-  claim terminates
-
-  proof total_is_bounded(self, best.edges)
-  var ranker = Ranker.new(self, best), trees = List<Tree>()
-  while trees.size < count and ranker.next_total() is some(total) {
-    invariant ranker.problem == self and trees.size <= count
-    invariant (trees.first() else ranker.next()) == best
-    invariant trees.size > 0 or ranker.is_new()
-    invariant if trees.size > 0 and best_two(self) returns two and two.best == best {
-      (trees.get(1) else ranker.next()) == two.runner_up
-    }
-
-    invariant @are_in_order(trees, :edges)
-    invariant every rival: [Int?] { ranker.has(rival) == @is_unlisted(rival, trees, :edges) }
-    invariant every tree in trees {
-      @accepts(tree) and every rival: [Int?] {
-        if ranker.has(rival) { tree.total <= @total(rival) }
-      }
-    }
-
-    invariant if margin is some(most) {
-      every tree in trees { tree.total <= best.total + most }
-    }
-
-    decreases count - trees.size
-
-    // Adding the margin to the best total could overflow.
-    proof if ranker.next() is some(next) { total_is_bounded(self, next.edges) }
-    if margin is some(most) and total - best.total > most { break }
-    trees.push(ranker.pop())
-  }
-
-  Ranking { trees, next_total: ranker.next_total() }
+fn Problem.ranker(self, differ_by: Difference) -> Ranker {
+  best = cheapest(self)
+  if differ_by is :edges { return Ranker.new(self, best) }
+  thinned = without_parallels(self, best)
+  proof best_carries_over(thinned, self, best)
+  Ranker.new(thinned, best)
 }
 
 fn Problem.solve(self) -> Solution {

@@ -99,3 +99,23 @@ pub proof fn ranking_is_refused_alike(
     rank(problem, count, margin, differ_by) fails NoTree(other) and other == reason
   }
 }
+
+// Raising the count or the margin only adds trees at the end. No margin is the highest of all.
+pub fn higher_limits_only_add_trees(
+  problem: Problem,
+  differ_by: Difference,
+  counts: (Int, Int),
+  margins: (i128?, i128?),
+) -> Bool {
+  require counts.0 <= counts.1,
+    if margins.1 is some(higher) { margins.0 is some(lower) and lower <= higher }
+  claim if succeeds { result }
+
+  few = rank(problem, counts.0, margins.0, differ_by).trees
+  more = rank(problem, counts.1, margins.1, differ_by).trees
+  prove every at in 0..min(few.size, more.size) { few[at] == more[at] }
+
+  prove if more.size < few.size { problem.is_unlisted(few[more.size].edges, more, differ_by) }
+  prove few.size <= more.size
+  few == more.first_items(few.size)
+}

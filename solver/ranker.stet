@@ -1,7 +1,8 @@
-// Hands out a problem's trees one at a time, cheapest first. It isn't told how many are wanted, so
-// that can't change the order of tied trees.
+// Hands out a problem's trees one at a time, cheapest first. The limits only say when to stop, so
+// they can't change the order of tied trees.
 
-import ../arborescence { Problem, Tree, best_two }
+import ../arborescence { Problem, Ranking, Tree, are_valid_limits, best_two }
+import ./choices { total_is_bounded }
 import ./region { Region, is_in }
 
 // Each tree that's left is in exactly one region, and no region is empty.
@@ -18,7 +19,6 @@ fn is_cheaper(a: Region, b: Region) -> Bool { a.cheapest.total < b.cheapest.tota
 pub fn Ranker.new(take problem: Problem, take best: Tree) -> Ranker {
   proved require problem.is_valid(), problem.is_best(best)
   claim result.problem == old problem and result.next() == old best and result.is_new()
-  claim every rival: [Int?] { result.has(rival) == (old problem).permits(rival) }
   claim never panics
   claim terminates
 
@@ -27,8 +27,59 @@ pub fn Ranker.new(take problem: Problem, take best: Tree) -> Ranker {
   Ranker { problem, regions }
 }
 
+// Lists the trees as far as the limits allow.
+pub fn Ranker.list(take self, count: Int, margin: i128?) -> Ranking {
+  spec start = old self
+  spec problem = start.problem
+
+  proved require @is_new(), are_valid_limits(count, margin)
+  claim problem.is_ranking(result, :edges) and result.stops_at(count, margin)
+  claim every at, tree in result.trees { start.after(at)?.next() == tree }
+  claim if count > 0 { result.trees.first() == start.next() }
+  claim if result.trees.size > 1 and best_two(problem) returns two and start.next() == two.best {
+    two.runner_up == result.trees[1]
+  }
+
+  claim never panics
+  claim terminates
+
+  lowest = @next_total() else panic("a new ranker has the best tree")
+  proof if @next() is some(best) { total_is_bounded(problem, best.edges) }
+  var trees = List<Tree>()
+  while trees.size < count and @next_total() is some(total) {
+    invariant @problem == problem and trees.size <= count
+    invariant identical(start.after(trees.size), some(self))
+    invariant every at, tree in trees { start.after(at)?.next() == tree }
+    invariant if trees.size > 0 and best_two(problem) returns two and start.next() == two.best {
+      (trees.get(1) else @next()) == two.runner_up
+    }
+
+    invariant problem.are_in_order(trees, :edges)
+    invariant every rival: [Int?] { @has(rival) == problem.is_unlisted(rival, trees, :edges) }
+    invariant every tree in trees {
+      problem.accepts(tree) and every rival: [Int?] {
+        if @has(rival) { tree.total <= problem.total(rival) }
+      }
+    }
+
+    invariant if margin is some(most) {
+      every tree in trees { tree.total <= lowest + most }
+    }
+
+    decreases count - trees.size
+
+    proof if @next() is some(next) { total_is_bounded(problem, next.edges) }
+
+    // Adding the margin to the lowest total could overflow.
+    if margin is some(most) and total - lowest > most { break }
+    trees.push(@pop())
+  }
+
+  Ranking { trees, next_total: @next_total() }
+}
+
 // Returns the lowest total of the trees that are left, if there are any.
-pub fn Ranker.next_total(self) -> i128? {
+fn Ranker.next_total(self) -> i128? {
   claim if @next() is some(tree) {
     result == tree.total and @problem.accepts(tree) and @has(tree.edges)
   } else {
@@ -46,7 +97,7 @@ pub fn Ranker.next_total(self) -> i128? {
 }
 
 // Removes the cheapest tree.
-pub fn Ranker.pop(edit self) -> Tree {
+fn Ranker.pop(edit self) -> Tree {
   proved require @next() is not none
   claim (old self).next() == result and @problem == old @problem
   claim every rival: [Int?] {
@@ -96,12 +147,29 @@ fn add(edit regions: Heap<Region>, take share: Region?) {
 }
 
 // Whether a tree is permitted, and hasn't been handed out.
-pub spec fn Ranker.has(self, edges: [Int?]) -> Bool {
+spec fn Ranker.has(self, edges: [Int?]) -> Bool {
   @problem.permits(edges) and holders(@regions.items(), edges) > 0
 }
 
 // The tree that's handed out next.
 pub spec fn Ranker.next(self) -> Tree? { @regions.items().first()?.cheapest }
+
+// What the ranker becomes after so many pops, or none if it runs out first.
+pub spec fn Ranker.after(self, pops: Int) -> Ranker? {
+  decreases pops
+
+  if pops <= 0 { return self }
+  before = try @after(pops - 1)
+  before.popped()
+}
+
+// This is only here for `after`, since a claim can't call a method that edits.
+fn Ranker.popped(self) -> Ranker? {
+  if @next_total() is none { return none }
+  var ranker = copy self
+  _ = ranker.pop()
+  ranker
+}
 
 // Whether no tree has been handed out.
 pub spec fn Ranker.is_new(self) -> Bool { @regions.items() is [region] and region.is_whole() }
