@@ -25,13 +25,20 @@ fn main() {
     Console.print("{other.parents} costs {other.total}")  // [none, some(0), some(1)] costs 15
   }
 
+  // Up to 50 trees, as long as they cost at most 3 more than the best.
+  ranking = arborescence.rank(problem, count: 50, margin: 3)
+  Console.print("{ranking.trees.map(listed => listed.total)}")  // [12, 15]
+  if ranking.next_total is some(total) {
+    Console.print("the next costs {total}")  // the next costs 21
+  }
+
   _ = arborescence.cheapest(Problem { ..problem, required: [2, 3] }) catch NoTree(reason) {
     Console.print("{reason}")  // the required edges [3, 2] form a loop
   }
 }
 ```
 
-demo/main.stet parses a sentence and plans how to store a file's versions. Build it with
+demo/main.stet ranks a sentence's readings, and plans for storing a file's versions. Build it with
 `stet build demo/main.stet -o tmp/demo`.
 
 ## Problems and answers
@@ -51,8 +58,8 @@ parent, or `none` for a root, and `roots()` lists the roots. Its `total` is an i
 whatever the costs are. `best_two(problem)` returns that tree as `best`, and as `runner_up` the
 cheapest one that differs in any edge, or `none` if there's no other. The two may tie.
 
-Both calls fail with `Invalid` if the problem mentions a node or an edge that it doesn't have, or has
-the wrong number of prices. They fail with `NoTree` if no tree is permitted:
+Every call fails with `Invalid` if the problem mentions a node or an edge that it doesn't have, or has
+the wrong number of prices. It fails with `NoTree` if no tree is permitted:
 
 | `NoTree` | What it names |
 |-|-|
@@ -63,12 +70,37 @@ the wrong number of prices. They fail with `NoTree` if no tree is permitted:
 A path can't use a forbidden edge. A required edge displaces every other edge to its node, and keeps
 that node from being a root, so it can make nodes unreachable.
 
-With m edges and nodes in all, a call takes O(m log² m) time at worst, and O(m) memory.
-Nothing recurses, so depth is no problem. `best_two` takes 1 to 2 seconds for a complete graph of
-2,000 nodes, and 3 to 12 seconds and 800 MB for a million nodes with five million random edges.
+With m edges and nodes in all, `cheapest` and `best_two` take O(m log² m) time at worst, and O(m)
+memory. Nothing recurses, so depth is no problem. `best_two` takes 1 to 2 seconds for a complete
+graph of 2,000 nodes, and 3 to 12 seconds and 800 MB for a million nodes with five million random
+edges.
 
 Every number below `node_count` is a node, so renumber sparse ids first. Limit a count that comes
 from outside, since one that's too large for memory stops the program.
+
+## Ranking
+
+`rank(problem, count, margin: …, differ_by: …)` lists the cheapest trees of any problem.
+
+| Argument | What it means |
+|-|-|
+| `count` | The most trees to list. It may be 0, or `Int.max_value()` to go by the margin alone. |
+| `margin` | Optional. A tree is listed only if its total is at most the best total plus this. It's an i128, like a total. |
+| `differ_by: :edges` | The default. Two trees differ if any node has a different incoming edge. |
+| `differ_by: :parents` | They differ only if some node has a different parent, or is a root in just one. Each choice of parents counts once, as the cheapest permitted tree that has them. Use this when labels are parallel edges. |
+
+The `Ranking` has the `trees`, cheapest first, and the `next_total`. That's the total of the cheapest
+tree that differs from all those listed, whatever the limits were, or `none` if you have them all.
+
+The first tree is the one that `cheapest` gives, and by edges the second is the runner-up. Other ties
+come in any order, but raising the count or the margin only adds trees at the end.
+
+A negative count or margin fails with `Invalid`, after the problem's own mistakes and before any
+`NoTree`. Otherwise `rank` is refused just as `cheapest` is, even for a count of 0.
+
+Each listed tree takes about as long as two calls of `best_two`. Memory is what `best_two` needs, a
+copy or two of the problem, and up to about three times the size of the listed trees. Neither
+depends on the count, but a margin of 0 can still take in a vast number of tied trees.
 
 ## How far you can trust it
 
@@ -93,6 +125,21 @@ from outside, since one that's too large for memory stops the program.
     reached from outside, and there are at least two.
   - Nodes are in rising order, and groups in the order of their lowest nodes.
 
+**Proved of `rank`,** for every problem, count and margin, both by edges and by parents.
+- It always ends, and never panics unless it runs out of memory.
+- Every listed tree is permitted and has its exact total, and no two are the same in the way that
+  you chose. By parents, each is the cheapest permitted tree that has its parents.
+- Nothing is skipped. Totals never fall, and a permitted tree that differs from all those listed
+  costs at least as much as the last. The next total is exactly the lowest of those, and is `none`
+  only if there are none.
+- The list keeps within the count and the margin, and stops only at one of them or when no different
+  tree is left.
+- The first tree is the very one that `cheapest` gives. By edges, the second is the very runner-up.
+- Raising the count or the margin only adds trees at the end, even among ties.
+- An invalid problem gets the refusal that `cheapest` gives. A valid one fails with `Invalid` exactly
+  when the count or the margin is negative, and that names a negative one. Otherwise the call is
+  refused just when `cheapest` is, and for the same reason.
+
 The proofs stop at the values that the calls return. They don't say which of several tied trees,
 clashes or mistakes you get, or how long a call takes.
 
@@ -105,6 +152,9 @@ search is proved to pass that test every time (solver/soundness.stet says what i
   200,000 to 600,000 nodes and edges in all. Each has to finish in the time that sorting 80 numbers
   takes for each node and edge, under a cap of 500 bytes for each. That catches work that grows with
   the square of the size, but a slowdown of a few times would pass.
+- A ranking's time and memory. test/large_ranking.stet ranks four shapes of problem, with up to
+  10,000 trees, 100,000 nodes or 3,000 parallel edges. Each listed tree may take as long as eight
+  calls of `best_two`, under a cap of 500 bytes for each node and edge of the problem and the list.
 - That a program which imports the package can rely on these proofs, even if it says
   `must not panic` or `must terminate`. test/importer.sh proves the example above in a new project,
   and a caller that passes on any problem.
@@ -112,4 +162,5 @@ search is proved to pass that test every time (solver/soundness.stet says what i
 - That listing an edge twice changes nothing in the answer.
 - That rules.stet says what the spec means. Random problems of up to 6 nodes are compared with a
   separate model that tries every tree. Those of up to 30 have their refusals compared with it, and
-  their runner-up with one more solve for each edge.
+  their runner-up with one more solve for each edge. Rankings of up to 5 nodes are compared with the
+  model's whole list of trees.

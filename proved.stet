@@ -119,3 +119,35 @@ pub fn higher_limits_only_add_trees(
   prove few.size <= more.size
   few == more.first_items(few.size)
 }
+
+// The second judge is never shown one structure twice, whatever labels its links have.
+pub fn no_structure_is_listed_twice(problem: Problem, count: Int, a: Size, b: Size) -> Bool {
+  claim if succeeds { result }
+
+  trees = rank(problem, count, differ_by: :parents).trees
+  if not a < b < trees.size { return true }
+  proof parents_are_read_alike(problem, trees[a], trees[b])
+  trees[a].parents != trees[b].parents
+}
+
+proof fn parents_are_read_alike(problem: Problem, a: Tree, b: Tree) {
+  require problem.accepts(a), problem.accepts(b)
+  claim if a.parents == b.parents { problem.have_same_parents(a.edges, b.edges) }
+}
+
+// A planner who's told that there's no next total has every plan, and one who's told of a next
+// total isn't missing a cheaper plan.
+pub fn no_cheaper_plan_is_missing(
+  problem: Problem,
+  count: Int,
+  margin: i128?,
+  other_count: Int,
+  at: Size,
+) -> Bool {
+  claim if succeeds { result }
+
+  ranking = rank(problem, count, margin)
+  plan = rank(problem, other_count).trees.get(at) else return true
+  ranking.trees.any(tree => tree.edges == plan.edges)
+    or (ranking.next_total is some(total) and total <= plan.total)
+}

@@ -1,6 +1,6 @@
 // Uses the package to find the structure of a sentence, and to plan how to store a file's versions.
 
-import arborescence { Edge, NoTree, Problem, Tree }
+import arborescence { Difference, Edge, NoTree, Problem, Tree }
 
 const words: List<Text> = ["she", "saw", "stars", "with", "binoculars"]
 
@@ -38,6 +38,17 @@ fn parse_sentence() {
   }
 }
 
+// Each link has a second label, which is a parallel edge that's a little less likely.
+fn rank_labeled_readings() {
+  plain = sentence()
+  relabeled = plain.edges.map(edge => Edge { ..edge, cost: edge.cost + 1 })
+  labeled = Problem { ..plain, edges: plain.edges + relabeled }
+  for differ_by in Difference.all {
+    ranking = arborescence.rank(labeled, count: 3, differ_by: differ_by)
+    for at, tree in ranking.trees { print_reading("By {differ_by.name}, {at + 1}", tree) }
+  }
+}
+
 // A version is stored whole, at its full size, or as the changes from another version.
 fn plan_storage() {
   changes: List<Edge> = [
@@ -50,9 +61,17 @@ fn plan_storage() {
   problem = Problem { node_count: 4, edges: changes, roots: :priced([100, 120, 80, 85]) }
   plan = arborescence.cheapest(problem)
   Console.print("Store versions {plan.roots()} whole, for {plan.total} KB in all")
+
+  near = arborescence.rank(problem, count: Int.max_value(), margin: 20)
+  for other in near.trees[1..] {
+    Console.print("Or store {other.roots()} whole, for {other.total} KB")
+  }
+
+  if near.next_total is some(total) { Console.print("Any other plan takes at least {total} KB") }
 }
 
 fn main() {
   parse_sentence()
+  rank_labeled_readings()
   plan_storage()
 }

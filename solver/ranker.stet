@@ -131,8 +131,8 @@ fn Ranker.pop(edit self) -> Tree {
 }
 
 fn add(edit regions: Heap<Region>, take share: Region?) {
-  proved require is_heap(regions.items(), is_cheaper)
-  claim is_heap(regions.items(), is_cheaper)
+  // As a `proved require`, this would keep importers from relying on the claims (test/importer.sh).
+  claim if is_heap((old regions).items(), is_cheaper) { is_heap(regions.items(), is_cheaper) }
   claim every region in regions.items() {
     identical(old share, some(region))
       or any other in (old regions).items() { identical(other, region) }
