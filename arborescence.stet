@@ -195,6 +195,7 @@ pub fn rank(
   ranking
 }
 
+// Fails as `cheapest` does.
 fn Problem.ranker(self, differ_by: Difference) -> Ranker {
   best = cheapest(self)
   if differ_by is :edges { return Ranker.new(self, best) }

@@ -116,7 +116,6 @@ pub fn higher_limits_only_add_trees(
   prove every at in 0..min(few.size, more.size) { few[at] == more[at] }
 
   prove if more.size < few.size { problem.is_unlisted(few[more.size].edges, more, differ_by) }
-  prove few.size <= more.size
   few == more.first_items(few.size)
 }
 

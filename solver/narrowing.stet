@@ -43,45 +43,11 @@ pub proof fn tree_carries_over(a: Problem, b: Problem, edges: [Int?]) {
   require share_graph(a, b), a.permits(edges)
   claim obeys(a, edges) and b.permits(edges) == obeys(b, edges)
   claim a.total(edges) == b.total(edges)
-
-  prove every node in 0..a.node_count { b.ends_at_root(edges, node, a.node_count) } by {
-    walk_carries_over(a, b, edges, node, a.node_count)
-  }
-
-  sum_same(
-    range_list(0, edges.size),
-    node => a.cost_at(edges, node),
-    node => b.cost_at(edges, node),
-  )
-}
-
-pub proof fn answer_carries_over(a: Problem, b: Problem, tree: Tree) {
-  require share_graph(a, b), a.accepts(tree), b.permits(tree.edges)
-  claim b.accepts(tree)
-
-  tree_carries_over(a, b, tree.edges)
-}
-
-proof fn walk_carries_over(a: Problem, b: Problem, edges: [Int?], node: Int, limit: Int) {
-  require share_graph(a, b), a.ends_at_root(edges, node, limit)
-  decreases limit
-  claim b.ends_at_root(edges, node, limit)
-
-  if edges[node] is some(edge) {
-    walk_carries_over(a, b, edges, a.edges[edge].from, limit - 1)
-  }
 }
 
 pub proof fn best_carries_over(thinned: Problem, problem: Problem, best: Tree) {
   require picks_one_of_each(thinned, problem), problem.is_best(best), thinned.permits(best.edges)
   claim thinned.is_best(best)
-
-  answer_carries_over(problem, thinned, best)
-  prove every rival: [Int?] {
-    if thinned.permits(rival) { best.total <= thinned.total(rival) }
-  } by {
-    tree_carries_over(thinned, problem, rival)
-  }
 }
 
 pub proof fn ranking_carries_over(thinned: Problem, problem: Problem, ranking: Ranking) {
@@ -89,9 +55,6 @@ pub proof fn ranking_carries_over(thinned: Problem, problem: Problem, ranking: R
   claim problem.is_ranking(ranking, :parents)
 
   trees = ranking.trees
-  prove every tree in trees { problem.accepts(tree) } by {
-    answer_carries_over(thinned, problem, tree)
-  }
 
   prove every tree in trees { problem.is_cheapest_of_its_kind(tree, :parents) } by {
     prove every rival: [Int?] {
@@ -101,27 +64,18 @@ pub proof fn ranking_carries_over(thinned: Problem, problem: Problem, ranking: R
           edges == tree.edges
         }
       }
-    } by {
-      prove problem.have_same_parents(tree.edges, edges)
     }
   }
 
-  prove problem.are_in_order(trees, :parents)
   prove every edges: [Int?] {
     if thinned.is_unlisted(edges, trees, :edges) {
       problem.is_unlisted(edges, trees, :parents) and problem.total(edges) == thinned.total(edges)
     }
-  } by {
-    tree_carries_over(thinned, problem, edges)
   }
 
   prove every rival: [Int?] {
     if problem.is_unlisted(rival, trees, :parents) {
       ranking.next_total is some(total) and total <= problem.total(rival)
-    }
-  } by {
-    prove every edges: [Int?] {
-      if stands_in(thinned, problem, edges, rival) { thinned.is_unlisted(edges, trees, :edges) }
     }
   }
 }

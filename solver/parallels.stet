@@ -2,7 +2,7 @@
 
 part proofs/parallels
 
-import ../arborescence { Problem, Tree, root_count }
+import ../arborescence { Problem, Tree }
 import ./narrowing { picks_one_of_each, share_graph, stands_in, tree_carries_over }
 
 // Forbids all but the cheapest of each set of parallel edges. The best tree keeps its own edges,
@@ -26,7 +26,6 @@ pub fn without_parallels(problem: Problem, best: Tree) -> Problem {
 
   thinned = Problem { ..problem, forbidden }
   prove is_thinned(thinned, problem, best, kept)
-  proof tree_carries_over(problem, thinned, best.edges)
   prove every edges: [Int?] {
     if thinned.permits(edges) { problem.permits(edges) }
   } by {

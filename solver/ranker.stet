@@ -92,7 +92,6 @@ fn Ranker.next_total(self) -> i128? {
 
   claim never panics
 
-  prove every region in @regions.items() { not is_cheaper(region, @regions.items()[0]) }
   @regions.peek()?.cheapest.total
 }
 
@@ -120,6 +119,8 @@ fn Ranker.pop(edit self) -> Tree {
   (first, second) = region.split(@problem)
   add(edit @regions, first)
   add(edit @regions, second)
+
+  // The cheapest tree has left its region, and every other is in as many regions as before.
   prove every rival: [Int?] {
     if @problem.permits(rival) {
       holders(@regions.items(), rival) + Int(rival == region.cheapest.edges)

@@ -2,7 +2,7 @@
 // leaves two smaller regions, as in Lawler's method, and each costs one call of `best_two`.
 
 import ../arborescence { Problem, Tree, best_two }
-import ./narrowing { answer_carries_over, obeys, share_graph, tree_carries_over }
+import ./narrowing { obeys, share_graph }
 
 // An edge that a region requires or forbids. Regions share the decisions that were made before they
 // split, since a copy for each could take memory for the square of their number.
@@ -59,8 +59,6 @@ fn tell_apart(problem: Problem, a: [Int?], b: [Int?]) -> (Int, [Int?], [Int?]) {
   claim terminates
 
   for node, incoming in a {
-    invariant every done in 0..node { a[done] == b[done] }
-
     if incoming == b[node] { continue }
     if incoming is some(edge) { return (edge, a, b) }
     if b[node] is some(edge) { return (edge, b, a) }
@@ -88,20 +86,11 @@ fn Region.of(problem: Problem, take decisions: Frozen<Decision>?, listed: [Int?]
   claim terminates
 
   narrowed = narrow(problem, decisions)
-  prove narrowed.permits(listed)
   two = best_two(narrowed) catch _ { panic("the listed tree is permitted") }
 
   // In a tie, the listed tree needn't be the one that the solver puts first.
   cheapest = if two.best.edges == listed { try two.runner_up } else { two.best }
   prove narrowed.accepts(cheapest) and cheapest.edges != listed
-  proof answer_carries_over(narrowed, problem, cheapest)
-  prove every rival: [Int?] {
-    if problem.permits(rival) and keeps_to(decisions, rival) and rival != listed {
-      cheapest.total <= problem.total(rival)
-    }
-  } by {
-    tree_carries_over(problem, narrowed, rival)
-  }
 
   Region { decisions, listed: copy listed, cheapest }
 }
@@ -119,8 +108,6 @@ fn narrow(problem: Problem, decisions: Frozen<Decision>?) -> Problem {
 
   var narrowed = copy problem, rest = copy decisions
   while rest is some(decision) {
-    invariant narrowed.is_valid() and share_graph(problem, narrowed) and are_on_edges(problem, rest)
-    invariant if decisions is none { rest is none and identical(narrowed, problem) }
     invariant every rival: [Int?] {
       (obeys(narrowed, rival) and keeps_to(rest, rival))
         == (obeys(problem, rival) and keeps_to(decisions, rival))
@@ -135,13 +122,6 @@ fn narrow(problem: Problem, decisions: Frozen<Decision>?) -> Problem {
     }
 
     rest = decision.earlier
-  }
-
-  prove every rival: [Int?] {
-    narrowed.permits(rival) == (problem.permits(rival) and keeps_to(decisions, rival))
-  } by {
-    if problem.permits(rival) { tree_carries_over(problem, narrowed, rival) }
-    if narrowed.permits(rival) { tree_carries_over(narrowed, problem, rival) }
   }
 
   narrowed

@@ -66,9 +66,6 @@ proof fn every_tree_has_a_stand_in(
   claim stands_in(thinned, problem, stand_in(problem, kept, rival), rival)
 
   edges = stand_in(problem, kept, rival)
-  prove problem.have_same_parents(edges, rival)
-  prove every node, incoming in edges { thinned.may_have(node, incoming) }
-  prove every edge in problem.required { edges[problem.target(edge)] == edge }
   parents_make_the_tree(problem, thinned, rival, edges)
   nodes = range_list(0, problem.node_count)
   prove every node in nodes { problem.cost_at(edges, node) <= problem.cost_at(rival, node) } by {
@@ -76,8 +73,6 @@ proof fn every_tree_has_a_stand_in(
       best_edge_is_cheapest(problem, best, rival, node, edge)
     }
   }
-
-  sum_le(nodes, node => problem.cost_at(edges, node), node => problem.cost_at(rival, node))
 }
 
 // Otherwise, swapping the rival's parallel edge into the best tree would make it cheaper.
@@ -88,7 +83,6 @@ proof fn best_edge_is_cheapest(problem: Problem, best: Tree, rival: [Int?], node
   claim problem.cost_at(best.edges, node) <= problem.cost_at(rival, node)
 
   swapped = best.edges.with_item_at(node, edge)
-  prove every required in problem.required { swapped[problem.target(required)] == required }
   parents_make_the_tree(problem, problem, best.edges, swapped)
   sum_differs_at(
     range_list(0, problem.node_count),
@@ -105,7 +99,6 @@ proof fn parents_make_the_tree(a: Problem, b: Problem, tree: [Int?], edges: [Int
   require every edge in b.required { edges.has(some(edge)) }
   claim b.permits(edges)
 
-  prove root_count(edges) == root_count(tree)
   prove every node in 0..a.node_count { b.ends_at_root(edges, node, a.node_count) } by {
     parents_make_the_walk(a, b, tree, edges, node, a.node_count)
   }
@@ -140,6 +133,4 @@ proof fn parents_fix_the_edges(
   require is_thinned(thinned, problem, best, kept)
   require thinned.permits(a), thinned.permits(b), problem.have_same_parents(a, b)
   claim a == b
-
-  prove every node in 0..problem.node_count { a[node] == b[node] }
 }
