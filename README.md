@@ -25,13 +25,6 @@ fn main() {
     Console.print("{other.parents} costs {other.total}")  // [none, some(0), some(1)] costs 15
   }
 
-  // Up to 50 trees, as long as they cost at most 3 more than the best.
-  ranking = arborescence.rank(problem, count: 50, margin: 3)
-  Console.print("{ranking.trees.map(listed => listed.total)}")  // [12, 15]
-  if ranking.next_total is some(total) {
-    Console.print("the next costs {total}")  // the next costs 21
-  }
-
   _ = arborescence.cheapest(Problem { ..problem, required: [2, 3] }) catch NoTree(reason) {
     Console.print("{reason}")  // the required edges [3, 2] form a loop
   }
@@ -58,8 +51,8 @@ parent, or `none` for a root, and `roots()` lists the roots. Its `total` is an i
 whatever the costs are. `best_two(problem)` returns that tree as `best`, and as `runner_up` the
 cheapest one that differs in any edge, or `none` if there's no other. The two may tie.
 
-Every call fails with `Invalid` if the problem mentions a node or an edge that it doesn't have, or has
-the wrong number of prices. It fails with `NoTree` if no tree is permitted:
+Every call fails with `Invalid` if the problem mentions a node or an edge that it doesn't have, or
+has the wrong number of prices. It fails with `NoTree` if no tree is permitted:
 
 | `NoTree` | What it names |
 |-|-|
@@ -82,6 +75,26 @@ from outside, since one that's too large for memory stops the program.
 
 `rank(problem, count, margin: …, differ_by: …)` lists the cheapest trees of any problem.
 
+```stet
+import trees/arborescence { Edge, Problem }
+
+fn main() {
+  // The last two edges are one link with two labels.
+  rows = [(0, 1, 10), (0, 2, 11), (1, 2, 5), (2, 1, 1), (2, 1, 2)]
+  edges = rows.map(((from, to, cost)) => Edge { from, to, cost })
+  problem = Problem { node_count: 3, edges, roots: :fixed(0) }
+
+  ranking = arborescence.rank(problem, count: 50)
+  Console.print("{ranking.trees.map(tree => tree.total)}")  // [12, 13, 15, 21]
+
+  near = arborescence.rank(problem, count: 50, margin: 3, differ_by: :parents)
+  Console.print("{near.trees.map(tree => tree.total)}")  // [12, 15]
+  if near.next_total is some(total) {
+    Console.print("the next costs {total}")  // the next costs 21
+  }
+}
+```
+
 | Argument | What it means |
 |-|-|
 | `count` | The most trees to list. It may be 0, or `Int.max_value()` to go by the margin alone. |
@@ -89,18 +102,19 @@ from outside, since one that's too large for memory stops the program.
 | `differ_by: :edges` | The default. Two trees differ if any node has a different incoming edge. |
 | `differ_by: :parents` | They differ only if some node has a different parent, or is a root in just one. Each choice of parents counts once, as the cheapest permitted tree that has them. Use this when labels are parallel edges. |
 
-The `Ranking` has the `trees`, cheapest first, and the `next_total`. That's the total of the cheapest
-tree that differs from all those listed, whatever the limits were, or `none` if you have them all.
+The `Ranking` has the `trees`, cheapest first, and the `next_total`. That's the total of the
+cheapest tree that differs from all those listed, whatever the limits were, or `none` if you have
+them all.
 
-The first tree is the one that `cheapest` gives, and by edges the second is the runner-up. Other ties
-come in any order, but raising the count or the margin only adds trees at the end.
+The first tree is the one that `cheapest` gives, and by edges the second is the runner-up. Other
+ties come in any order, but raising the count or the margin only adds trees at the end.
 
 A negative count or margin fails with `Invalid`, after the problem's own mistakes and before any
 `NoTree`. Otherwise `rank` is refused just as `cheapest` is, even for a count of 0.
 
-Each listed tree takes about as long as two calls of `best_two`. Memory is what `best_two` needs, a
-copy or two of the problem, and up to about three times the size of the listed trees. Neither
-depends on the count, but a margin of 0 can still take in a vast number of tied trees.
+Each listed tree takes about as long as two calls of `best_two`. Memory is what `best_two` needs,
+two copies of the problem, and a few times the size of the listed trees. Neither depends on the
+count, but a margin of 0 can still take in a vast number of tied trees.
 
 ## How far you can trust it
 
@@ -136,9 +150,9 @@ depends on the count, but a margin of 0 can still take in a vast number of tied 
   tree is left.
 - The first tree is the very one that `cheapest` gives. By edges, the second is the very runner-up.
 - Raising the count or the margin only adds trees at the end, even among ties.
-- An invalid problem gets the refusal that `cheapest` gives. A valid one fails with `Invalid` exactly
-  when the count or the margin is negative, and that names a negative one. Otherwise the call is
-  refused just when `cheapest` is, and for the same reason.
+- An invalid problem gets the refusal that `cheapest` gives. A valid one fails with `Invalid`
+  exactly when the count or the margin is negative, and that names a negative one. Otherwise the
+  call is refused just when `cheapest` is, and for the same reason.
 
 The proofs stop at the values that the calls return. They don't say which of several tied trees,
 clashes or mistakes you get, or how long a call takes.
@@ -153,11 +167,12 @@ search is proved to pass that test every time (solver/soundness.stet says what i
   takes for each node and edge, under a cap of 500 bytes for each. That catches work that grows with
   the square of the size, but a slowdown of a few times would pass.
 - A ranking's time and memory. test/large_ranking.stet ranks four shapes of problem, with up to
-  10,000 trees, 100,000 nodes or 3,000 parallel edges. Each listed tree may take as long as eight
+  10,000 trees, 100,000 nodes or 78,000 parallel edges. Each listed tree may take as long as eight
   calls of `best_two`, under a cap of 500 bytes for each node and edge of the problem and the list.
-- That a program which imports the package can rely on these proofs, even if it says
-  `must not panic` or `must terminate`. test/importer.sh proves the example above in a new project,
-  and a caller that passes on any problem.
+- That a program which imports the package can rely on these proofs, even if it says `must not
+  panic` or `must terminate`. test/importer.sh proves the first example above in a new project, and
+  a caller that passes on any problem. slow/importer_ranking.sh does the same for `rank`. It takes
+  over two minutes, so `stet test --scripts` leaves it out: run it by hand from this folder.
 - The text of a refusal.
 - That listing an edge twice changes nothing in the answer.
 - That rules.stet says what the spec means. Random problems of up to 6 nodes are compared with a

@@ -11,24 +11,22 @@ stet new caller tool empty
 cd caller
 stet add "$package" trees/arborescence
 
-echo "README.md's example proves in a program that must not panic, and prints what its comments say."
+echo "README.md's first example proves under must not panic, and prints what its comments say."
 {
   printf 'must not panic\n\n'
-  sed -n '/^```stet$/,/^```$/p' "$package/README.md" | grep -v '^```'
+  sed '/^## /,$d' "$package/README.md" | sed -n '/^```stet$/,/^```$/p' | grep -v '^```'
 } > src/main.stet
 stet prove
 sed -n 's|.*Console.print(.*)  // ||p' src/main.stet > "$work/expected"
 stet run src/main.stet > "$work/printed"
 diff "$work/expected" "$work/printed"
 
-echo "A program can call all that's public on any problem, and rely on each claim."
+echo "A program can call cheapest and best_two on any problem, and rely on each claim."
 cat > src/main.stet <<'END'
 must not panic
 must terminate
 
-import trees/arborescence {
-  BestTwo, Difference, Edge, Invalid, NoTree, Problem, Ranking, Tree, are_valid_limits,
-}
+import trees/arborescence { BestTwo, Edge, Invalid, NoTree, Problem, Tree }
 
 fn one_tree(problem: Problem) -> Tree {
   claim succeeds == (problem.is_valid() and problem.has_tree())
@@ -49,22 +47,6 @@ fn two_trees(problem: Problem) -> BestTwo {
   arborescence.best_two(problem)
 }
 
-fn many_trees(problem: Problem, count: Int, margin: i128?, differ_by: Difference) -> Ranking {
-  claim succeeds == (problem.is_valid() and are_valid_limits(count, margin) and problem.has_tree())
-  claim if fails NoTree(reason) { problem.is_explained_by(reason) }
-  claim if succeeds { problem.is_ranking(result, differ_by) and result.stops_at(count, margin) }
-
-  arborescence.rank(problem, count, margin, differ_by)
-}
-
-fn describe_ranking(problem: Problem, limits: [Int]) -> Text {
-  differ_by: Difference = if limits.size > 2 { :parents } else { :edges }
-  margin = limits.get(1).map(limit => i128(limit))
-  "{many_trees(problem, limits.first() else 0, margin, differ_by).trees.size}" catch refusal {
-    "{refusal}"
-  }
-}
-
 fn describe(problem: Problem) -> Text {
   "{one_tree(problem).roots()} {two_trees(problem).best.total}" catch refusal { "{refusal}" }
 }
@@ -72,9 +54,7 @@ fn describe(problem: Problem) -> Text {
 fn main() {
   numbers = Env.args().filter_map(arg => arg.to_int())
   edges = numbers.map(number => Edge { from: number, to: 0, cost: number })
-  problem = Problem { node_count: numbers.size, edges, roots: :free }
-  Console.print(describe(problem))
-  Console.print(describe_ranking(problem, numbers))
+  Console.print(describe(Problem { node_count: numbers.size, edges, roots: :free }))
 }
 END
 stet prove
