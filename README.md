@@ -171,8 +171,8 @@ search is proved to pass that test every time (solver/soundness.stet says what i
   calls of `best_two`, under a cap of 500 bytes for each node and edge of the problem and the list.
 - That a program which imports the package can rely on these proofs, even if it says
   `must not panic` or `must terminate`. slow/importer.sh proves the examples above in a new project,
-  and callers that pass on any problem. It takes over two minutes, so `stet test --scripts` leaves
-  it out. Run it by hand from this folder after changing a claim.
+  and callers that pass on any problem. It can take over two minutes, so `stet test --scripts`
+  leaves it out. Run it by hand from this folder after changing a claim.
 - The text of a refusal.
 - That listing an edge twice changes nothing in the answer.
 - That rules.stet says what the spec means. Random problems of up to 6 nodes are compared with a

@@ -1,7 +1,7 @@
 #!/bin/sh
 # Adds the package to a new program, as a user would. That program proves the package's claims again
 # and may assume less than the package does, so a proof can pass here and fail there.
-# It takes over two minutes, so the gate leaves it out. Run it from the package's folder.
+# It can take over two minutes, so the gate leaves it out. Run it from the package's folder.
 set -eu
 
 package=$PWD
