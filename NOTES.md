@@ -1,7 +1,9 @@
 # Notes
 
 ## Open questions about the spec
-None.
+- What if a required edge costs more than the ceiling? The ticket says that such an edge is simply
+  passed over, but a tree without it would break rule 2, and one with it would break rule 9. So the
+  problem is refused, with the new clash `:over_ceiling(edge)`. Is that what you want?
 
 ## Rules that must always hold
 1. Every node except a root has exactly one parent, and following parents always ends at a root.
@@ -16,6 +18,8 @@ None.
    that I chose.
 8. A ranking skips nothing. Totals never fall, and a permitted tree that differs from all those
    listed costs at least as much as the last. The next total is exactly the lowest of those.
+9. No tree that I'm given has an edge that costs more than the ceiling.
+10. A ceiling that no edge exceeds changes nothing in the answer, even among tied trees.
 
 ## Other rules that a user would notice
 - The same problem always gets the same answer, but which of several tied trees wins isn't promised.
@@ -42,3 +46,8 @@ None.
   clash, and the count before the margin. Otherwise a ranking is refused just as `cheapest` is.
 - A ranking's time and memory follow the trees that it lists, and not the count. Each takes about as
   long as a few runner-ups.
+- An edge that costs more than the ceiling is passed over, by trees, next totals and paths alike. One
+  that costs exactly the ceiling stays, and all edges keep their numbers.
+- The ceiling may be any Int, and doesn't limit a root's price or a tree's total.
+- An edge that's passed over still makes the problem invalid if one of its ends isn't a node.
+- A required edge that costs more than the ceiling is a clash.
