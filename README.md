@@ -170,9 +170,11 @@ search is proved to pass that test every time (solver/soundness.stet says what i
   10,000 trees, 100,000 nodes or 78,000 parallel edges. Each listed tree may take as long as eight
   calls of `best_two`, under a cap of 500 bytes for each node and edge of the problem and the list.
 - That a program which imports the package can rely on these proofs, even if it says
-  `must not panic` or `must terminate`. slow/importer.sh proves the examples above in a new project,
-  and callers that pass on any problem. It can take over two minutes, so `stet test --scripts`
-  leaves it out. Run it by hand from this folder after changing a claim.
+  `must not panic` or `must terminate`. test/importer.sh proves the first example above in a new
+  project, and callers of `cheapest` and `best_two` that pass on any problem.
+  slow/importer_ranking.sh does the same for `rank`, and has `stet add` check the package's own
+  `must not panic`. That can take over a minute, so `stet test --scripts` leaves it out. Run it by
+  hand from this folder after changing a claim.
 - The text of a refusal.
 - That listing an edge twice changes nothing in the answer.
 - That rules.stet says what the spec means. Random problems of up to 6 nodes are compared with a

@@ -132,7 +132,8 @@ fn Ranker.pop(edit self) -> Tree {
 }
 
 fn add(edit regions: Heap<Region>, take share: Region?) {
-  // As a `proved require`, this would keep importers from relying on the claims (slow/importer.sh).
+  // As a `proved require`, this would keep importers from relying on the claims
+  // (slow/importer_ranking.sh).
   claim if is_heap((old regions).items(), is_cheaper) { is_heap(regions.items(), is_cheaper) }
   claim every region in regions.items() {
     identical(old share, some(region))

@@ -82,7 +82,7 @@ pub fn Tolls.total(self) -> Total {
 
 // Returns the smallest group that holds both nodes.
 pub fn Tolls.group_of(self, a: Size, b: Size) -> Size {
-  // Calling `node_count` here would keep importers from relying on the claims (slow/importer.sh).
+  // Calling `node_count` here would keep importers from relying on the claims (test/importer.sh).
   proved require a <= @groups.top, b <= @groups.top
   claim result < @charges.size and @groups.holds(result, a) and @groups.holds(result, b)
   claim every other: Int {
