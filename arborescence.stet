@@ -32,6 +32,7 @@ pub data Problem {
   roots: Roots,
   required: List<Int> = [],   // The edges that the tree has to have.
   forbidden: List<Int> = [],  // The edges that it can't have.
+  ceiling: Int? = none,       // An edge that costs more than this is passed over.
 }
 
 pub data Tree {
@@ -69,8 +70,8 @@ pub data Ranking {
   next_total: i128?,  // That of the cheapest tree that differs from all these, if there is one.
 }
 
-// Why a problem has no tree. A path can't use a forbidden edge, or one that a required edge to the
-// same node displaces.
+// Why a problem has no tree. A path can't use a forbidden edge, one that costs more than the
+// ceiling, or one that a required edge to the same node displaces.
 pub type NoTree =
   // No path leads to these nodes from any node that may be a root.
   | unreachable(List<Int>)
@@ -84,6 +85,7 @@ pub type Clash =
   | enters_root(Int)       // It leads to the fixed root.
   | same_target(Int, Int)  // They lead to the same node.
   | cycle(List<Int>)       // They form a loop. Each begins where the next one ends.
+  | over_ceiling(Int)      // It costs more than the ceiling.
 
 NoTree is Shown {
   fn text(self) -> Text {
@@ -94,6 +96,7 @@ NoTree is Shown {
       :clash(:enters_root(edge)) => "the required edge {edge} leads to the root"
       :clash(:same_target(a, b)) => "the required edges {a} and {b} lead to the same node"
       :clash(:cycle(edges)) => "the required edges {edges} form a loop"
+      :clash(:over_ceiling(edge)) => "the required edge {edge} costs more than the ceiling"
     }
   }
 }
@@ -324,6 +327,10 @@ internal fn Problem.price(self, node: Int) -> Int? {
     :free => 0
     :priced(prices) => prices[node]
   }
+}
+
+internal fn Problem.can_afford(self, edge: Edge) -> Bool {
+  if @ceiling is some(most) { edge.cost <= most } else { true }
 }
 
 fn Problem.has_node(self, node: Int) -> Bool { 0 <= node < @node_count }

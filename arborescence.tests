@@ -183,6 +183,7 @@ test "each refusal says what's wrong" {
   expect "{NoTree.clash(:enters_root(1))}" == "the required edge 1 leads to the root"
   expect "{NoTree.clash(:same_target(1, 2))}" == "the required edges 1 and 2 lead to the same node"
   expect "{NoTree.clash(:cycle([1, 2]))}" == "the required edges [1, 2] form a loop"
+  expect "{NoTree.clash(:over_ceiling(1))}" == "the required edge 1 costs more than the ceiling"
   expect "{Invalid.edge_leaves_graph(1)}" == "an end of edge 1 isn't a node"
   expect "{Invalid.no_such_edge(9)}" == "there's no edge 9 to require or forbid"
   expect "{Invalid.no_such_root(9)}" == "the root 9 isn't a node"

@@ -55,11 +55,13 @@ pub proof fn both_calls_refuse_alike(problem: Problem) {
   }
 }
 
-// With no edges required or forbidden, a node that has an edge from the root is never blamed.
+// With no edges required or forbidden, a node that has an edge from the root is never blamed,
+// unless that edge costs more than the ceiling.
 pub fn children_of_the_root_are_reachable(problem: Problem, index: Size) -> Bool {
   claim if succeeds { result }
 
   edge = problem.edges.get(index) else return true
+  if problem.ceiling is some(most) and edge.cost > most { return true }
   is_plain = problem.required.is_empty() and problem.forbidden.is_empty()
   if not is_plain or problem.roots != :fixed(edge.from) { return true }
   _ = cheapest(problem) catch NoTree(reason) {

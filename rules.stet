@@ -30,7 +30,15 @@ pub spec fn Problem.is_spanned_by(self, edges: [Int?]) -> Bool {
 
 pub spec fn Problem.may_have(self, node: Int, incoming: Int?) -> Bool {
   edge = incoming else return @root_price(node) is not none
-  0 <= edge < @edges.size and @edges[edge].to == node and not @forbidden.has(edge)
+  0 <= edge < @edges.size and @edges[edge].to == node and not @rules_out(edge)
+}
+
+pub spec fn Problem.rules_out(self, edge: Int) -> Bool {
+  @forbidden.has(edge) or @is_over_ceiling(edge)
+}
+
+pub spec fn Problem.is_over_ceiling(self, index: Int) -> Bool {
+  @ceiling is some(most) and @edges.get(index) is some(edge) and edge.cost > most
 }
 
 // What a node costs as a root, or none if it can't be one.
@@ -209,6 +217,7 @@ pub spec fn Problem.has_clash(self, clash: Clash) -> Bool {
     :same_target(a, b) =>
       a != b and @required.has(a) and @required.has(b) and @target(a) == @target(b)
     :cycle(edges) => @is_required_cycle(edges)
+    :over_ceiling(edge) => @required.has(edge) and @is_over_ceiling(edge)
   }
 }
 
@@ -228,9 +237,9 @@ pub spec fn Problem.is_required_cycle(self, edges: [Int]) -> Bool {
 pub spec fn Problem.source(self, edge: Int) -> Int { @edges.get(edge)?.from else -1 }
 pub spec fn Problem.target(self, edge: Int) -> Int { @edges.get(edge)?.to else -1 }
 
-// Whether a path may use an edge: it isn't forbidden, and no required edge displaces it.
+// Whether a path may use an edge: it isn't ruled out, and no required edge displaces it.
 pub spec fn Problem.may_follow(self, edge: Int) -> Bool {
-  not @forbidden.has(edge)
+  not @rules_out(edge)
     and every other in @required { other == edge or @target(other) != @target(edge) }
 }
 

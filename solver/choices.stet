@@ -31,7 +31,8 @@ pub fn Choices.of(problem: Problem) -> Choices {
       and every done in 0..index { is_edge_arc(problem, done, arcs[done]) }
 
     is_displaced = pinned[edge.to] is some(required) and required != index
-    is_usable = edge.from != edge.to and not is_forbidden[index] and not is_displaced
+    is_allowed = not is_forbidden[index] and problem.can_afford(edge)
+    is_usable = edge.from != edge.to and is_allowed and not is_displaced
     arcs.push(if is_usable { Arc { from: edge.from, to: edge.to, cost: edge.cost } } else { none })
   }
 
@@ -278,7 +279,7 @@ pub spec fn Choices.restate(self, problem: Problem) -> Bool {
 spec fn is_edge_arc(problem: Problem, index: Int, slot: Arc?) -> Bool {
   edge = problem.edges.get(index) else return false
   is_usable = edge.from != edge.to
-    and not problem.forbidden.has(index)
+    and not problem.rules_out(index)
     and every other in problem.required {
       other == index or problem.edges.get(other)?.to != edge.to
     }

@@ -34,6 +34,7 @@ pub fn Constraints.of(problem: Problem) -> Constraints {
 
     node = problem.edges[edge].to
     if is_forbidden[edge] { fail refusal(problem, :also_forbidden(edge)) }
+    if not problem.can_afford(problem.edges[edge]) { fail refusal(problem, :over_ceiling(edge)) }
     if problem.roots == :fixed(node) { fail refusal(problem, :enters_root(edge)) }
     if pinned[node] is some(other) and other != edge {
       fail refusal(problem, :same_target(other, edge))

@@ -5,7 +5,10 @@ import ../arborescence { Problem, Ranking, Tree }
 
 // Whether two problems differ only in the edges that they require and forbid.
 pub spec fn share_graph(a: Problem, b: Problem) -> Bool {
-  a.node_count == b.node_count and a.edges == b.edges and a.roots == b.roots
+  a.node_count == b.node_count
+    and a.edges == b.edges
+    and a.roots == b.roots
+    and a.ceiling == b.ceiling
 }
 
 // Whether a tree has all of a problem's required edges, and none of its forbidden ones.

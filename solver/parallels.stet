@@ -6,7 +6,7 @@ import ../arborescence { Problem, Tree }
 import ./narrowing { picks_one_of_each, share_graph, stands_in, tree_carries_over }
 
 // Forbids all but the cheapest of each set of parallel edges. The best tree keeps its own edges,
-// which include the required ones.
+// which include the required ones. The ceiling stays, for a set whose cheapest edge is over it.
 pub fn without_parallels(problem: Problem, best: Tree) -> Problem {
   proved require problem.is_valid(), problem.is_best(best)
   claim result.is_valid() and result.permits(best.edges)

@@ -1,7 +1,7 @@
 import arborescence { Edge, NoTree, Problem, Roots, best_two, cheapest }
 import random
 import ./model
-import ./samples { constrain, random_problem }
+import ./samples { constrain, random_problem, set_ceiling }
 
 fn expect_agreement(problem: Problem) {
   trees = model.all_trees(problem)
@@ -27,6 +27,20 @@ test "small problems get the answer that trying every tree gives" (seed: Int) {
     for _ in 0..5 {
       edge_count = rng.below(4 * node_count)
       var problem = random_problem(edit rng, node_count, edge_count)
+      expect_agreement(problem)
+      constrain(edit rng, edit problem)
+      expect_agreement(problem)
+    }
+  }
+}
+
+test "small problems with a ceiling get the answer that trying every tree gives" (seed: Int) {
+  var rng = random.new(seed)
+  for node_count in 1..=6 {
+    for _ in 0..5 {
+      edge_count = rng.below(4 * node_count)
+      var problem = random_problem(edit rng, node_count, edge_count)
+      set_ceiling(edit rng, edit problem)
       expect_agreement(problem)
       constrain(edit rng, edit problem)
       expect_agreement(problem)

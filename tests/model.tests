@@ -40,6 +40,7 @@ fn as_tree(problem: Problem, edges: [Int?]) -> Tree? {
   if problem.roots is :free and parents.count(parent => parent is none) > 1 { return none }
   if problem.required.any(edge => not edges.has(edge)) { return none }
   if problem.forbidden.any(edge => edges.has(edge)) { return none }
+  if edges.any(incoming => incoming is some(edge) and is_dear(problem, edge)) { return none }
   var total = i128(0)
   for node, incoming in edges {
     if not ends_at_root(parents, node) { return none }
@@ -51,6 +52,10 @@ fn as_tree(problem: Problem, edges: [Int?]) -> Tree? {
   }
 
   Tree { edges, parents, total }
+}
+
+fn is_dear(problem: Problem, edge: Int) -> Bool {
+  problem.ceiling is some(ceiling) and problem.edges[edge].cost > ceiling
 }
 
 fn price(problem: Problem, node: Int) -> Int? {
@@ -83,6 +88,7 @@ fn has_clash(problem: Problem) -> Bool {
   for index in problem.required {
     edge = problem.edges[index]
     if problem.forbidden.has(index) or problem.roots == :fixed(edge.to) { return true }
+    if is_dear(problem, index) { return true }
     if required_into(problem, edge.to).any(other => other != index) { return true }
     parents[edge.to] = edge.from
   }
@@ -96,6 +102,7 @@ fn reached_from(problem: Problem, starts: [Int]) -> Set<Int> {
   for _ in 0..problem.node_count {
     for index, edge in problem.edges {
       is_allowed = not problem.forbidden.has(index)
+        and not is_dear(problem, index)
         and required_into(problem, edge.to).all(other => other == index)
       if is_allowed and reached.has(edge.from) { reached.add(edge.to) }
     }
@@ -135,6 +142,7 @@ fn is_real(problem: Problem, clash: Clash) -> Bool {
   edges = problem.edges
   match clash {
     :also_forbidden(edge) => problem.required.has(edge) and problem.forbidden.has(edge)
+    :over_ceiling(edge) => problem.required.has(edge) and is_dear(problem, edge)
     :enters_root(edge) => problem.required.has(edge) and problem.roots == :fixed(edges[edge].to)
     :same_target(a, b) =>
       a != b and [a, b].all(edge => required_into(problem, edges[a].to).has(edge))

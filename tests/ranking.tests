@@ -1,29 +1,9 @@
-import arborescence { Edge, Invalid, NoTree, Problem, Ranking, Roots, Tree, rank }
-
-fn problem_of(node_count: Size, rows: [(Int, Int, Int)], take roots: Roots = :fixed(0)) -> Problem {
-  edges = rows.map(((from, to, cost)) => Edge { from, to, cost })
-  Problem { node_count, edges, roots }
-}
-
-fn graph_a() -> Problem {
-  problem_of(3, [(0, 1, 10), (0, 2, 11), (1, 2, 5), (2, 1, 1)])
-}
+import arborescence { Edge, Invalid, NoTree, Problem, Ranking, Tree, rank }
+import ./cases { graph_a, problem_of, summary }
 
 // It has a second edge from 2 to 1.
 fn graph_b() -> Problem {
   Problem { ..graph_a(), edges: graph_a().edges + [Edge { from: 2, to: 1, cost: 2 }] }
-}
-
-// Writes each tree as its nodes' incoming edges and its total, and then any next total.
-fn summary(ranking: Ranking) -> Text {
-  var parts = List<Text>()
-  for tree in ranking.trees {
-    edges = tree.edges.map(incoming => incoming.map(edge => "{edge}") else "-")
-    parts.push("[{edges.join(" ")}] {tree.total}")
-  }
-
-  if ranking.next_total is some(total) { parts.push("next {total}") }
-  parts.join(", ")
 }
 
 test "trees are listed up to the count, and the next total says what was cut" {

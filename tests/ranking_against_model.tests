@@ -1,7 +1,7 @@
 import arborescence { Difference, NoTree, Problem, best_two, rank }
 import random { Rng }
 import ./model
-import ./samples { constrain, random_problem }
+import ./samples { constrain, random_problem, set_ceiling }
 
 fn expect_agreement(edit rng: Rng, problem: Problem, differ_by: Difference) {
   two = best_two(problem) catch NoTree(reason) {
@@ -39,6 +39,18 @@ test "small problems get the ranking that trying every tree gives" (seed: Int) {
   for node_count in 1..=5 {
     edge_count = rng.below(4 * node_count)
     var problem = random_problem(edit rng, node_count, edge_count)
+    for differ_by in Difference.all { expect_agreement(edit rng, problem, differ_by) }
+    constrain(edit rng, edit problem)
+    for differ_by in Difference.all { expect_agreement(edit rng, problem, differ_by) }
+  }
+}
+
+test "small problems with a ceiling get the ranking that trying every tree gives" (seed: Int) {
+  var rng = random.new(seed)
+  for node_count in 1..=5 {
+    edge_count = rng.below(4 * node_count)
+    var problem = random_problem(edit rng, node_count, edge_count)
+    set_ceiling(edit rng, edit problem)
     for differ_by in Difference.all { expect_agreement(edit rng, problem, differ_by) }
     constrain(edit rng, edit problem)
     for differ_by in Difference.all { expect_agreement(edit rng, problem, differ_by) }

@@ -26,6 +26,14 @@ pub fn constrain(edit rng: Rng, edit problem: Problem) {
   for _ in 0..rng.below(3) { problem.forbidden.push(rng.below(problem.edges.size)) }
 }
 
+// Sets a ceiling at some edge's cost or just under it. It leans high, so that trees are often left.
+pub fn set_ceiling(edit rng: Rng, edit problem: Problem) {
+  if problem.edges.is_empty() { return }
+  costs = problem.edges.map(edge => edge.cost)
+  cost = max(costs[rng.below(costs.size)], costs[rng.below(costs.size)])
+  problem.ceiling = if cost > Int.min_value() { cost - rng.below(2) } else { cost }
+}
+
 fn random_roots(edit rng: Rng, node_count: Size, spread: Spread) -> Roots {
   if rng.below(3) == 0 { return :free }
   if rng.below(2) == 0 { return :fixed(rng.below(node_count)) }
