@@ -4,7 +4,7 @@
 
 pub module
 
-part rules
+part rules, idle_ceiling
 
 must not panic
 
@@ -13,8 +13,8 @@ import ./solver/choices {
 }
 import ./solver/contraction { root_groups_are_right }
 import ./solver/narrowing { best_carries_over, ranking_carries_over }
-import ./solver/parallels { without_parallels }
-import ./solver/ranker { Ranker }
+import ./solver/parallels { thins_alike, without_parallels }
+import ./solver/ranker { Ranker, are_alike, stay_alike }
 import ./solver/solution { Solution, best_is_cheapest }
 
 // Lets `from` be the parent of `to`. The cost may be negative.

@@ -152,3 +152,29 @@ pub fn no_cheaper_plan_is_missing(
   ranking.trees.any(tree => tree.edges == plan.edges)
     or (ranking.next_total is some(total) and total <= plan.total)
 }
+
+// A planner is never handed a change that's larger than the ceiling, by any call.
+pub proof fn no_tree_has_a_dear_edge(
+  problem: Problem,
+  count: Int,
+  margin: i128?,
+  differ_by: Difference,
+) {
+  claim if cheapest(problem) returns tree { keeps_under_ceiling(problem, tree) }
+  claim if best_two(problem) returns two {
+    keeps_under_ceiling(problem, two.best)
+      and if two.runner_up is some(tree) { keeps_under_ceiling(problem, tree) }
+  }
+
+  claim if rank(problem, count, margin, differ_by) returns ranking {
+    every tree in ranking.trees { keeps_under_ceiling(problem, tree) }
+  }
+}
+
+spec fn keeps_under_ceiling(problem: Problem, tree: Tree) -> Bool {
+  every incoming in tree.edges {
+    if incoming is some(index) and problem.ceiling is some(most) {
+      problem.edges.get(index) is some(edge) and edge.cost <= most
+    }
+  }
+}

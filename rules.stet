@@ -41,6 +41,13 @@ pub spec fn Problem.is_over_ceiling(self, index: Int) -> Bool {
   @ceiling is some(most) and @edges.get(index) is some(edge) and edge.cost > most
 }
 
+// Whether this is `plain` with a ceiling that no edge exceeds.
+pub spec fn Problem.adds_idle_ceiling_to(self, plain: Problem) -> Bool {
+  plain.ceiling is none
+    and identical(self, Problem { ..plain, ceiling: @ceiling })
+    and every edge in 0..@edges.size { not @is_over_ceiling(edge) }
+}
+
 // What a node costs as a root, or none if it can't be one.
 pub spec fn Problem.root_price(self, node: Int) -> Int? {
   match @roots {

@@ -10,13 +10,16 @@ import ./narrowing { picks_one_of_each, share_graph, stands_in, tree_carries_ove
 pub fn without_parallels(problem: Problem, best: Tree) -> Problem {
   proved require problem.is_valid(), problem.is_best(best)
   claim result.is_valid() and result.permits(best.edges)
-  claim picks_one_of_each(result, problem)
+  claim picks_one_of_each(result, problem) and result.required == problem.required
+  claim kept_edges(problem, best.edges) returns _
+    and result.forbidden == not_kept(problem, kept_edges(problem, best.edges), problem.edges.size)
   claim never panics
   claim terminates
 
   kept = kept_edges(problem, best.edges)
   var forbidden = List<Int>()
   for index, edge in problem.edges {
+    invariant forbidden == not_kept(problem, kept, index)
     invariant every other: Int {
       forbidden.has(other) == (0 <= other < index and kept.get(ends_of(problem, other)) != other)
     }

@@ -1,9 +1,11 @@
 // Hands out a problem's trees one at a time, cheapest first. The limits only say when to stop, so
 // they can't change the order of tied trees.
 
+part proofs/ranker
+
 import ../arborescence { Problem, Ranking, Tree, are_valid_limits, best_two }
 import ./choices { total_is_bounded }
-import ./region { Region, is_in }
+import ./region { Region, is_in, splits_alike }
 
 // Each tree that's left is in exactly one region, and no region is empty.
 pub type Ranker { pub readonly problem: Problem, regions: Heap<Region> }

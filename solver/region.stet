@@ -1,7 +1,9 @@
 // A region is a share of the trees that a ranking hasn't listed yet. Taking out its cheapest tree
 // leaves two smaller regions, as in Lawler's method, and each costs one call of `best_two`.
 
-import ../arborescence { Problem, Tree, best_two }
+part proofs/region
+
+import ../arborescence { Problem, Tree, best_two, idle_ceiling_changes_no_tree }
 import ./narrowing { obeys, share_graph }
 
 // An edge that a region requires or forbids. Regions share the decisions that were made before they
@@ -99,6 +101,8 @@ fn narrow(problem: Problem, decisions: Frozen<Decision>?) -> Problem {
   proved require problem.is_valid(), are_on_edges(problem, decisions)
   claim result.is_valid() and share_graph(problem, result)
   claim if decisions is none { identical(result, problem) }
+  claim result.required == problem.required + decided(decisions, true)
+  claim result.forbidden == problem.forbidden + decided(decisions, false)
   claim every rival: [Int?] {
     result.permits(rival) == (problem.permits(rival) and keeps_to(decisions, rival))
   }
@@ -113,6 +117,9 @@ fn narrow(problem: Problem, decisions: Frozen<Decision>?) -> Problem {
         == (obeys(problem, rival) and keeps_to(decisions, rival))
     }
 
+    invariant narrowed.required + decided(rest, true) == problem.required + decided(decisions, true)
+    invariant narrowed.forbidden + decided(rest, false)
+      == problem.forbidden + decided(decisions, false)
     decreases count_of(rest)
 
     if decision.is_required {
@@ -162,4 +169,11 @@ spec fn count_of(decisions: Frozen<Decision>?) -> Int {
 
   decision = decisions else return 0
   1 + count_of(decision.earlier)
+}
+
+// The edges that are required, or else those that are forbidden, latest first.
+spec fn decided(decisions: Frozen<Decision>?, is_required: Bool) -> [Int] {
+  decision = decisions else return []
+  earlier = decided(decision.earlier, is_required)
+  if decision.is_required == is_required { [decision.edge] + earlier } else { earlier }
 }

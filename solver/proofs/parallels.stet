@@ -18,6 +18,11 @@ spec fn keeps_cheapest(
     }
 }
 
+// Those of the first `count` edges that aren't kept, in order.
+spec fn not_kept(problem: Problem, kept: Map<(Int, Int), Int>, count: Int) -> [Int] {
+  range_list(0, count).filter(edge => kept.get(ends_of(problem, edge)) != edge)
+}
+
 spec fn ends_of(problem: Problem, edge: Int) -> (Int, Int) {
   (problem.source(edge), problem.target(edge))
 }
@@ -133,4 +138,17 @@ proof fn parents_fix_the_edges(
   require is_thinned(thinned, problem, best, kept)
   require thinned.permits(a), thinned.permits(b), problem.have_same_parents(a, b)
   claim a == b
+}
+
+pub proof fn thins_alike(plain: Problem, capped: Problem, best: Tree) {
+  require capped.adds_idle_ceiling_to(plain), plain.is_valid()
+  require plain.is_best(best), capped.is_best(best)
+  claim if without_parallels(plain, best) returns a and without_parallels(capped, best) returns b {
+    b.adds_idle_ceiling_to(a)
+  }
+
+  if kept_edges(plain, best.edges) returns a and kept_edges(capped, best.edges) returns b {
+    prove identical(a, b)
+    prove not_kept(plain, a, plain.edges.size) == not_kept(capped, a, plain.edges.size)
+  }
 }

@@ -1,0 +1,123 @@
+// Shows that a ceiling that no edge exceeds changes no tree, even in a tie, since it leaves the
+// solver the very same arcs. This file is only here for its proofs.
+
+part of arborescence
+
+pub proof fn idle_ceiling_changes_no_tree(plain: Problem, capped: Problem) {
+  require capped.adds_idle_ceiling_to(plain)
+  claim (cheapest(plain) fails Invalid) == (cheapest(capped) fails Invalid)
+  claim (cheapest(plain) fails NoTree) == (cheapest(capped) fails NoTree)
+  claim if cheapest(plain) returns tree { cheapest(capped) returns same and same == tree }
+  claim if best_two(plain) returns two { best_two(capped) returns same and same == two }
+
+  solutions_are_alike(plain, capped)
+  trees_are_alike(plain, capped)
+}
+
+pub proof fn idle_ceiling_changes_no_ranking(
+  plain: Problem,
+  capped: Problem,
+  count: Int,
+  margin: i128?,
+  differ_by: Difference,
+) {
+  require capped.adds_idle_ceiling_to(plain)
+  claim if rank(plain, count, margin, differ_by) returns ranking {
+    rank(capped, count, margin, differ_by) returns same and same == ranking
+  }
+
+  trees_are_alike(plain, capped)
+  rankers_are_alike(plain, capped, differ_by)
+  if rank(plain, count, margin, differ_by) returns a
+      and rank(capped, count, margin, differ_by) returns b
+      and plain.ranker(differ_by) returns a_start
+      and capped.ranker(differ_by) returns b_start {
+    prove every at in 0..min(a.trees.size, b.trees.size) { a.trees[at] == b.trees[at] } by {
+      stay_alike(a_start, b_start, at)
+    }
+
+    ranking_is_alike(plain, capped, b, differ_by)
+    order_fixes_the_ranking(plain, a, b, count, margin, differ_by)
+  }
+}
+
+proof fn trees_are_alike(plain: Problem, capped: Problem) {
+  require capped.adds_idle_ceiling_to(plain)
+  claim every edges: [Int?] { capped.permits(edges) == plain.permits(edges) }
+  claim every edges: [Int?] { capped.total(edges) == plain.total(edges) }
+}
+
+proof fn solutions_are_alike(plain: Problem, capped: Problem) {
+  require capped.adds_idle_ceiling_to(plain)
+  claim if plain.solve() returns a and capped.solve() returns b { identical(a, b) }
+
+  if plain.solve() returns a and capped.solve() returns b {
+    arcs_are_alike(plain, capped, a.choices, b.choices)
+  }
+}
+
+proof fn arcs_are_alike(plain: Problem, capped: Problem, a: Choices, b: Choices) {
+  require capped.adds_idle_ceiling_to(plain), a.restate(plain), b.restate(capped)
+  claim identical(a, b)
+
+  prove every slot in 0..a.arcs.size { a.arcs[slot] == b.arcs[slot] } by {
+    cases slot < plain.edges.size
+  }
+}
+
+proof fn rankers_are_alike(plain: Problem, capped: Problem, differ_by: Difference) {
+  require capped.adds_idle_ceiling_to(plain)
+  claim if plain.ranker(differ_by) returns a and capped.ranker(differ_by) returns b {
+    are_alike(a, b)
+  }
+
+  idle_ceiling_changes_no_tree(plain, capped)
+  if cheapest(plain) returns best { thins_alike(plain, capped, best) }
+}
+
+proof fn ranking_is_alike(
+  plain: Problem,
+  capped: Problem,
+  ranking: Ranking,
+  differ_by: Difference,
+) {
+  require capped.adds_idle_ceiling_to(plain), capped.is_ranking(ranking, differ_by)
+  claim plain.is_ranking(ranking, differ_by)
+
+  trees_are_alike(plain, capped)
+  prove every a: [Int?] {
+    every b: [Int?] {
+      plain.are_same(a, b, differ_by) == capped.are_same(a, b, differ_by)
+    }
+  }
+
+  prove every edges: [Int?] {
+    plain.is_unlisted(edges, ranking.trees, differ_by)
+      == capped.is_unlisted(edges, ranking.trees, differ_by)
+  }
+}
+
+// Two rankings that agree as far as both go, and have the same limits, stop at the same place.
+proof fn order_fixes_the_ranking(
+  problem: Problem,
+  a: Ranking,
+  b: Ranking,
+  count: Int,
+  margin: i128?,
+  differ_by: Difference,
+) {
+  require problem.is_ranking(a, differ_by), a.stops_at(count, margin)
+  require problem.is_ranking(b, differ_by), b.stops_at(count, margin)
+  require every at in 0..min(a.trees.size, b.trees.size) { a.trees[at] == b.trees[at] }
+  claim a == b
+
+  prove if a.trees.size < b.trees.size {
+    problem.is_unlisted(b.trees[a.trees.size].edges, a.trees, differ_by)
+  }
+
+  prove if b.trees.size < a.trees.size {
+    problem.is_unlisted(a.trees[b.trees.size].edges, b.trees, differ_by)
+  }
+
+  prove a.trees == b.trees
+}
