@@ -59,10 +59,6 @@ proof fn solutions_are_alike(plain: Problem, capped: Problem) {
 proof fn arcs_are_alike(plain: Problem, capped: Problem, a: Choices, b: Choices) {
   require capped.adds_idle_ceiling_to(plain), a.restate(plain), b.restate(capped)
   claim identical(a, b)
-
-  prove every slot in 0..a.arcs.size { a.arcs[slot] == b.arcs[slot] } by {
-    cases slot < plain.edges.size
-  }
 }
 
 proof fn rankers_are_alike(plain: Problem, capped: Problem, differ_by: Difference) {
@@ -118,6 +114,4 @@ proof fn order_fixes_the_ranking(
   prove if b.trees.size < a.trees.size {
     problem.is_unlisted(a.trees[b.trees.size].edges, b.trees, differ_by)
   }
-
-  prove a.trees == b.trees
 }

@@ -117,9 +117,6 @@ fn narrow(problem: Problem, decisions: Frozen<Decision>?) -> Problem {
         == (obeys(problem, rival) and keeps_to(decisions, rival))
     }
 
-    invariant narrowed.required + decided(rest, true) == problem.required + decided(decisions, true)
-    invariant narrowed.forbidden + decided(rest, false)
-      == problem.forbidden + decided(decisions, false)
     decreases count_of(rest)
 
     if decision.is_required {

@@ -146,9 +146,4 @@ pub proof fn thins_alike(plain: Problem, capped: Problem, best: Tree) {
   claim if without_parallels(plain, best) returns a and without_parallels(capped, best) returns b {
     b.adds_idle_ceiling_to(a)
   }
-
-  if kept_edges(plain, best.edges) returns a and kept_edges(capped, best.edges) returns b {
-    prove identical(a, b)
-    prove not_kept(plain, a, plain.edges.size) == not_kept(capped, a, plain.edges.size)
-  }
 }

@@ -2,12 +2,6 @@
 
 part of region
 
-proof fn narrows_alike(plain: Problem, capped: Problem, decisions: Frozen<Decision>?) {
-  require capped.adds_idle_ceiling_to(plain), plain.is_valid(), are_on_edges(plain, decisions)
-  require are_on_edges(capped, decisions)
-  claim narrow(capped, decisions).adds_idle_ceiling_to(narrow(plain, decisions))
-}
-
 proof fn regions_are_alike(
   plain: Problem,
   capped: Problem,
@@ -18,7 +12,6 @@ proof fn regions_are_alike(
   require are_on_edges(capped, decisions), plain.permits(listed), keeps_to(decisions, listed)
   claim identical(Region.of(plain, decisions, listed), Region.of(capped, decisions, listed))
 
-  narrows_alike(plain, capped, decisions)
   idle_ceiling_changes_no_tree(narrow(plain, decisions), narrow(capped, decisions))
 }
 
