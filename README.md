@@ -25,6 +25,10 @@ fn main() {
     Console.print("{other.parents} costs {other.total}")  // [none, some(0), some(1)] costs 15
   }
 
+  // This passes over the edge that costs 11.
+  modest = arborescence.cheapest(Problem { ..problem, ceiling: 10 })
+  Console.print("{modest.parents} costs {modest.total}")  // [none, some(0), some(1)] costs 15
+
   _ = arborescence.cheapest(Problem { ..problem, required: [2, 3] }) catch NoTree(reason) {
     Console.print("{reason}")  // the required edges [3, 2] form a loop
   }
@@ -39,6 +43,11 @@ demo/main.stet ranks a sentence's readings, and plans for storing a file's versi
 Nodes are numbered from 0, and an edge is named by its position in `edges`. A cost or a price is any
 Int, so to find the highest score, negate your scores. Parallel edges are fine, and an edge from a
 node to itself is never picked. `required` and `forbidden` are optional lists of edges.
+
+`ceiling` is optional too, and may be any Int. Every call passes over an edge that costs more, and
+answers for the edges that are left, which keep their numbers. One that costs exactly the ceiling
+stays. It doesn't limit a root's price or a tree's total. An edge that's passed over still needs both
+its ends to be nodes, and requiring one is a clash.
 
 | `roots` | Which nodes go without a parent |
 |-|-|
@@ -58,10 +67,10 @@ has the wrong number of prices. It fails with `NoTree` if no tree is permitted:
 |-|-|
 | `:unreachable(nodes)` | All the nodes that no possible root has a path to. |
 | `:no_common_root(groups)` | With a free root, the smallest groups of nodes that can't be reached from outside. Each would need its own root. |
-| `:clash(clash)` | Required edges that are `:also_forbidden`, lead to the fixed root (`:enters_root`), have the `:same_target` or form a `:cycle`. |
+| `:clash(clash)` | Required edges that are `:also_forbidden` or `:over_ceiling`, lead to the fixed root (`:enters_root`), have the `:same_target` or form a `:cycle`. |
 
-A path can't use a forbidden edge. A required edge displaces every other edge to its node, and keeps
-that node from being a root, so it can make nodes unreachable.
+A path can't use a forbidden edge, or one above the ceiling. A required edge displaces every other
+edge to its node, and keeps that node from being a root, so it can make nodes unreachable.
 
 With m edges and nodes in all, `cheapest` and `best_two` take O(m log² m) time at worst, and O(m)
 memory. Nothing recurses, so depth is no problem. `best_two` takes 1 to 2 seconds for a complete
@@ -122,7 +131,8 @@ count, but a margin of 0 can still take in a vast number of tied trees.
 - A call always ends, and never panics unless it runs out of memory. So a valid problem that has a
   tree gets one.
 - Every node except a root has exactly one parent, and following parents always ends at a root.
-- A tree has all the required edges, no forbidden ones, and only the roots that you allowed.
+- A tree has all the required edges, no forbidden ones, none that costs more than the ceiling, and
+  only the roots that you allowed. Any such tree counts as permitted.
 - `roots()` lists just the nodes that have no parent, once each, in rising order.
 - A tree's total is what its edges and roots cost, and no permitted tree has a lower one.
 - The runner-up is another permitted tree, and only the best tree can cost less. It's `none` only if
@@ -154,6 +164,9 @@ count, but a margin of 0 can still take in a vast number of tied trees.
   exactly when the count or the margin is negative, and that names a negative one. Otherwise the
   call is refused just when `cheapest` is, and for the same reason.
 
+**Proved of a ceiling that no edge exceeds.** All three calls give the very trees and next total that
+they give with no ceiling, even among ties, and refuse the same problems (idle_ceiling.stet).
+
 The proofs stop at the values that the calls return. They don't say which of several tied trees,
 clashes or mistakes you get, or how long a call takes.
 
@@ -177,7 +190,8 @@ search is proved to pass that test every time (solver/soundness.stet says what i
   hand from this folder after changing a claim.
 - The text of a refusal.
 - That listing an edge twice changes nothing in the answer.
+- That a ceiling that no edge exceeds leaves a refusal the same, down to which clash it names.
 - That rules.stet says what the spec means. Random problems of up to 6 nodes are compared with a
   separate model that tries every tree. Those of up to 30 have their refusals compared with it, and
   their runner-up with one more solve for each edge. Rankings of up to 5 nodes are compared with the
-  model's whole list of trees.
+  model's whole list of trees. The small problems and the rankings are tried with a ceiling too.

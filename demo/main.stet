@@ -68,6 +68,9 @@ fn plan_storage() {
   }
 
   if near.next_total is some(total) { Console.print("Any other plan takes at least {total} KB") }
+
+  modest = arborescence.cheapest(Problem { ..problem, ceiling: 5 })
+  Console.print("With no change over 5 KB, store {modest.roots()} whole, for {modest.total} KB")
 }
 
 fn main() {

@@ -19,5 +19,6 @@ test "the demo reads its sentence both ways, ranks its readings, and plans the s
     "Or store [1] whole, for 230 KB",
     "Or store [0] whole, for 235 KB",
     "Any other plan takes at least 290 KB",
+    "With no change over 5 KB, store [1, 2, 3] whole, for 290 KB",
   ]
 }
