@@ -46,8 +46,8 @@
   clash, and the count before the margin. Otherwise a ranking is refused just as `cheapest` is.
 - A ranking's time and memory follow the trees that it lists, and not the count. Each takes about as
   long as a few runner-ups.
-- An edge that costs more than the ceiling is passed over, by trees, next totals and paths alike. One
-  that costs exactly the ceiling stays, and all edges keep their numbers.
+- An edge that costs more than the ceiling is passed over, by trees, next totals and paths alike.
+  One that costs exactly the ceiling stays, and all edges keep their numbers.
 - The ceiling may be any Int, and doesn't limit a root's price or a tree's total.
 - An edge that's passed over still makes the problem invalid if one of its ends isn't a node.
 - A required edge that costs more than the ceiling is a clash.

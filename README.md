@@ -46,8 +46,8 @@ node to itself is never picked. `required` and `forbidden` are optional lists of
 
 `ceiling` is optional too, and may be any Int. Every call passes over an edge that costs more, and
 answers for the edges that are left, which keep their numbers. One that costs exactly the ceiling
-stays. It doesn't limit a root's price or a tree's total. An edge that's passed over still needs both
-its ends to be nodes, and requiring one is a clash.
+stays. It doesn't limit a root's price or a tree's total. An edge that's passed over still needs
+both its ends to be nodes, and requiring one is a clash.
 
 | `roots` | Which nodes go without a parent |
 |-|-|
@@ -175,7 +175,7 @@ lower bound on all trees (solver/tolls.stet), and the proof that none is cheaper
 search is proved to pass that test every time (solver/soundness.stet says what it promises).
 
 **Only tested:**
-- Time and memory. test/large.stet runs nine shapes of problem, three of which are refused, with
+- Time and memory. test/large.stet runs ten shapes of problem, four of which are refused, with
   200,000 to 600,000 nodes and edges in all. Each has to finish in the time that sorting 80 numbers
   takes for each node and edge, under a cap of 500 bytes for each. That catches work that grows with
   the square of the size, but a slowdown of a few times would pass.

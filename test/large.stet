@@ -110,6 +110,13 @@ fn broken_ring(size: Size) -> Case {
   Case { shape: "broken ring", problem, outcome: :refused(:unreachable(forbidden[1..])) }
 }
 
+// The ceiling passes over those same edges.
+fn capped_ring(size: Size) -> Case {
+  Case { problem, outcome, .. } = broken_ring(size)
+  capped = Problem { ..problem, forbidden: [], ceiling: size / 2 - 1 }
+  Case { shape: "capped ring", problem: capped, outcome }
+}
+
 // The first half of the nodes are one group, and the others are in pairs that each lead into it,
 // apart from the last node, which is alone.
 fn islands(size: Size) -> Case {
@@ -179,5 +186,6 @@ fn main() {
   run(complete(2 * size.isqrt()))
   run(required_ring(size))
   run(broken_ring(size))
+  run(capped_ring(size))
   run(islands(size))
 }
