@@ -164,8 +164,8 @@ count, but a margin of 0 can still take in a vast number of tied trees.
   exactly when the count or the margin is negative, and that names a negative one. Otherwise the
   call is refused just when `cheapest` is, and for the same reason.
 
-**Proved of a ceiling that no edge exceeds.** All three calls give the very trees and next total that
-they give with no ceiling, even among ties, and refuse the same problems (idle_ceiling.stet).
+**Proved of a ceiling that no edge exceeds.** All three calls give the very trees and next total
+that they give with no ceiling, even among ties, and refuse the same problems (idle_ceiling.stet).
 
 The proofs stop at the values that the calls return. They don't say which of several tied trees,
 clashes or mistakes you get, or how long a call takes.
