@@ -66,7 +66,7 @@ has the wrong number of prices. It fails with `NoTree` if no tree is permitted:
 | `NoTree` | What it names |
 |-|-|
 | `:unreachable(nodes)` | All the nodes that no possible root has a path to. |
-| `:no_common_root(groups)` | With a free root, the smallest groups of nodes that can't be reached from outside. Each would need its own root. |
+| `:no_common_root(groups)` | With a free root, each group of nodes that can't be reached from outside, and has no smaller such group inside it. Each would need its own root. |
 | `:clash(clash)` | Required edges that are `:also_forbidden` or `:over_ceiling`, lead to the fixed root (`:enters_root`), have the `:same_target` or form a `:cycle`. |
 
 A path can't use a forbidden edge, or one above the ceiling. A required edge displaces every other
@@ -145,8 +145,8 @@ count, but a margin of 0 can still take in a vast number of tied trees.
   - The edges of a `:clash` are required, and clash in the way that it says. A `:cycle` lists its
     edges in order, once each.
   - `:unreachable` names all the nodes that no possible root has a path to, and no others.
-  - `:no_common_root` only comes with a free root. It names all the smallest groups that can't be
-    reached from outside, and there are at least two.
+  - `:no_common_root` only comes with a free root. It names every group that can't be reached from
+    outside and has no smaller such group inside it. There are at least two.
   - Nodes are in rising order, and groups in the order of their lowest nodes.
 
 **Proved of `rank`,** for every problem, count and margin, both by edges and by parents.
@@ -170,9 +170,9 @@ that they give with no ceiling, even among ties, and refuse the same problems (i
 The proofs stop at the values that the calls return. They don't say which of several tied trees,
 clashes or mistakes you get, or how long a call takes.
 
-**Checked on every call as well.** The contraction's answer is tested for being a tree that meets a
-lower bound on all trees (solver/tolls.stet), and the proof that none is cheaper rests on that. The
-search is proved to pass that test every time (solver/soundness.stet says what it promises).
+**Checked on every call as well.** Before it answers, the package works out a total that no tree can
+beat, and checks that its best tree costs just that (solver/tolls.stet). The proof that no tree is
+cheaper rests on this check, and the check is proved to pass every time (solver/soundness.stet).
 
 **Only tested:**
 - Time and memory. test/large.stet runs ten shapes of problem, four of which are refused, with
@@ -189,7 +189,8 @@ search is proved to pass that test every time (solver/soundness.stet says what i
   `must not panic`. That can take over a minute, so `stet test --scripts` leaves it out. Run it by
   hand from this folder after changing a claim.
 - The text of a refusal.
-- That listing an edge twice changes nothing in the answer.
+- That naming an edge twice in `required` or `forbidden` is the same as naming it once. Repeating
+  one in `edges` is different: it makes a parallel edge, which can give a runner-up that ties.
 - That a ceiling that no edge exceeds leaves a refusal the same, down to which clash it names.
 - That rules.stet says what the spec means. Random problems of up to 6 nodes are compared with a
   separate model that tries every tree. Those of up to 30 have their refusals compared with it, and
