@@ -33,3 +33,34 @@ README.md or NOTES.md gives each of these, so I don't count them as bugs.
    trees, took 4 seconds with 50 labels on each link and 0.3 with one, though only the cheapest label
    can be picked. Listing all 100,000 parallel edges between two nodes took nearly 10 minutes on a
    busy machine, and 10,000 took 3 seconds.
+
+## 2027-01-07, of 30dafa6: no bug found
+
+### What I tried
+I looked where the review above didn't, again from programs that added the package.
+- 4,000 problems of 8 to 70 nodes, which is too many to try every tree, against a new solver in
+  Python. It checked the best total, the runner-up, both rankings with their next totals, and the
+  nodes or edges that each refusal names, with about 1,400 clashes of all five kinds. All agreed.
+- The same problems with the dear edges forbidden by hand in place of the ceiling. The answers were
+  the very same, even among ties, apart from required edges above the ceiling. The package from
+  before the ceiling (c8d99be) gave those answers too, and was about as fast on three large graphs.
+- Other builds of a caller. JavaScript, WebAssembly and development builds printed just what the
+  native one did, for 2,000 of those problems, 100,000 nested loops, refusals that name up to
+  300,000 nodes, and rankings whose decisions go 12,000 deep.
+- Both ways of ranking on eight shapes with 1 to 4 million edges, among them a ceiling that passes
+  over 99% of the edges, and one edge repeated two million times. Each tree took at most about three
+  calls of `best_two`, or five for a lone tree by parents, and no run took over 720 MB. Four tasks
+  that ranked one problem at once all got the answer that a lone call did.
+- Shipping: `stet release --scripts` and `stet publish` of the package, `stet add` of the published
+  file, and `stet release` of a caller. All passed, and the callers' answers were the same.
+
+### For the owner to decide
+Neither gives a wrong answer, so I don't count them as bugs. The five above still stand.
+1. **The ceiling can stop an older caller from compiling.** A `match` with an arm for each of the
+   four old kinds of `Clash` passes with c8d99be, and now fails with "This match doesn't cover every
+   case", even in a program that sets no ceiling. The ticket only promises that stating a problem
+   needs no change, and one more arm mends it. It comes with the open question in NOTES.md.
+2. **A published release can't spare its users the proofs.** `stet publish` passes, but prints five
+   `malformed-claim` errors, for claims in solver/ that use terms from solver/proofs/. It says that
+   programs "will have to prove the claims that they rely on". `stet add` of the folder took about a
+   minute, and my caller's first release a minute and a half. README.md doesn't mention the wait.
