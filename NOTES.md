@@ -1,9 +1,7 @@
 # Notes
 
 ## Open questions about the spec
-- What if a required edge costs more than the ceiling? The ticket says that such an edge is simply
-  passed over, but a tree without it would break rule 2, and one with it would break rule 9. So the
-  problem is refused, with the new clash `:over_ceiling(edge)`. Is that what you want?
+None.
 
 ## Rules that must always hold
 1. Every node except a root has exactly one parent, and following parents always ends at a root.
@@ -50,4 +48,5 @@
   One that costs exactly the ceiling stays, and all edges keep their numbers.
 - The ceiling may be any Int, and doesn't limit a root's price or a tree's total.
 - An edge that's passed over still makes the problem invalid if one of its ends isn't a node.
-- A required edge that costs more than the ceiling is a clash.
+- A required edge that costs more than the ceiling is a clash, `:over_ceiling`. It isn't passed
+  over, since a tree without it would break rule 2.
