@@ -200,6 +200,9 @@ pub fn rank(
 
 // Fails as `cheapest` does.
 fn Problem.ranker(self, differ_by: Difference) -> Ranker {
+  // Each listed tree pays for solving the ranker's problem again, so labels mustn't add to it.
+  claim if succeeds and differ_by is :parents { result.problem.is_free_of_labels() }
+
   best = cheapest(self)
   if differ_by is :edges { return Ranker.new(self, best) }
   thinned = without_parallels(self, best)

@@ -189,6 +189,11 @@ pub spec fn Problem.parent(self, incoming: Int?) -> Int? {
   if incoming is some(edge) { @source(edge) } else { none }
 }
 
+// Whether no two edges have the same ends, and none is listed as forbidden.
+internal spec fn Problem.is_free_of_labels(self) -> Bool {
+  @edges.all_distinct(edge => (edge.from, edge.to)) and @forbidden.is_empty()
+}
+
 pub spec fn Problem.has_tree(self) -> Bool {
   any edges: [Int?] { @permits(edges) }
 }

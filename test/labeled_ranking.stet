@@ -1,7 +1,8 @@
 // A ranking by parents has to take about as long as it does with one edge on each link, plus a few
 // runner-ups of the whole problem, however many trees it lists.
 
-import arborescence { Edge, Problem, Ranking, best_two, rank }
+import arborescence { Edge, Problem, Ranking, Roots, best_two, rank }
+import random { Rng }
 import tasks
 
 // It may take this many times as long as with one edge on each link, and this many calls of
@@ -43,6 +44,48 @@ fn rank_a_sentence() {
   }
 }
 
+// Why a ranking has no use for a link's other labels.
+type Spare = dearer | tied | forbidden | over_ceiling | displaced
+
+// Each link of a small complete graph has thousands of labels, in a random order. So even one quick
+// pass over them for each tree would take longer than finding that tree.
+fn random_case(edit rng: Rng, take roots: Roots, spare: Spare) -> Case {
+  var thinned = Problem { node_count: 8, edges: [], roots }, labels = List<(Edge, Bool)>()
+  if spare is :over_ceiling { thinned.ceiling = 100 }
+  var labeled = copy thinned
+  for from in 0..8 {
+    for to in 0..8 {
+      edge = Edge { from, to, cost: rng.below(100) }
+      is_required = spare is :displaced and (from, to) == (1, 2)
+      if is_required { thinned.required.push(thinned.edges.size) }
+      thinned.edges.push(edge)
+      labels.push((edge, false))
+      for _ in 0..3000 {
+        cost = match spare {
+          :dearer => edge.cost + 1 + rng.below(100)
+          :tied => edge.cost
+          :forbidden => rng.below(100)
+          :over_ceiling => 101 + rng.below(100)
+          :displaced => if is_required { rng.below(100) } else { edge.cost + rng.below(100) }
+        }
+
+        labels.push((Edge { from, to, cost }, true))
+      }
+    }
+  }
+
+  rng.shuffle(edit labels)
+  for index, (edge, is_spare) in labels {
+    labeled.edges.push(edge)
+    if spare is :forbidden and is_spare { labeled.forbidden.push(index) }
+    if spare is :displaced and not is_spare and (edge.from, edge.to) == (1, 2) {
+      labeled.required.push(index)
+    }
+  }
+
+  Case { name: "{spare} labels, {labeled.roots}", labeled, thinned, count: 5000 }
+}
+
 fn totals(ranking: Ranking) -> List<i128> { ranking.trees.map(tree => tree.total) }
 
 // A busy machine can slow any one call down, so a case only fails if it's slow three times running.
@@ -76,4 +119,12 @@ fn timed<T: Owned, E>(work: fn() -> T fails E) -> (T, Duration) {
   (answer, Clock.monotonic() - start)
 }
 
-fn main() { rank_a_sentence() }
+fn main() {
+  var rng = random.new(1)
+  prices: List<Int?> = [50, none, 70, 20, none, 90, 60, none]
+  for roots in [Roots.fixed(0), :free, :priced(prices)] {
+    for spare in Spare.all { _ = run(random_case(edit rng, roots, spare)) }
+  }
+
+  rank_a_sentence()
+}
