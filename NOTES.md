@@ -18,6 +18,8 @@ None.
    listed costs at least as much as the last. The next total is exactly the lowest of those.
 9. No tree that I'm given has an edge that costs more than the ceiling.
 10. A ceiling that no edge exceeds changes nothing in the answer, even among tied trees.
+11. By parents, the time that each further tree takes doesn't grow with the number of labels on a
+    link.
 
 ## Other rules that a user would notice
 - The same problem always gets the same answer, but which of several tied trees wins isn't promised.
@@ -42,8 +44,9 @@ None.
 - A count of 0 lists nothing, and its next total is the best total.
 - A negative count or margin is invalid. It's reported after the problem's own mistakes and before a
   clash, and the count before the margin. Otherwise a ranking is refused just as `cheapest` is.
-- A ranking's time and memory follow the trees that it lists, and not the count. Each takes about as
-  long as a few runner-ups.
+- A ranking's time and memory follow the trees that it lists, and not the count. By edges, each
+  takes about as long as a few runner-ups. By parents, the call takes about as long as it would with
+  one edge on each link, plus a few runner-ups of the whole problem.
 - An edge that costs more than the ceiling is passed over, by trees, next totals and paths alike.
   One that costs exactly the ceiling stays, and all edges keep their numbers.
 - The ceiling may be any Int, and doesn't limit a root's price or a tree's total.

@@ -121,9 +121,11 @@ ties come in any order, but raising the count or the margin only adds trees at t
 A negative count or margin fails with `Invalid`, after the problem's own mistakes and before any
 `NoTree`. Otherwise `rank` is refused just as `cheapest` is, even for a count of 0.
 
-Each listed tree takes about as long as two calls of `best_two`. Memory is what `best_two` needs,
-two copies of the problem, and a few times the size of the listed trees. Neither depends on the
-count, but a margin of 0 can still take in a vast number of tied trees.
+By edges, each listed tree takes about as long as two calls of `best_two`. By parents, a ranking
+takes about as long as it would with one edge on each link, plus a few calls of `best_two` in all,
+so there's no need to thin the labels yourself. Memory is what `best_two` needs, two copies of the
+problem, and a few times the size of the listed trees. Neither time nor memory depends on the count,
+but a margin of 0 can still take in a vast number of tied trees.
 
 ## How far you can trust it
 
@@ -182,6 +184,11 @@ cheaper rests on this check, and the check is proved to pass every time (solver/
 - A ranking's time and memory. test/large_ranking.stet ranks four shapes of problem, with up to
   10,000 trees, 100,000 nodes or 78,000 parallel edges. Each listed tree may take as long as eight
   calls of `best_two`, under a cap of 500 bytes for each node and edge of the problem and the list.
+- That labels don't slow a ranking by parents. test/labeled_ranking.stet ranks graphs with 50 or
+  3,000 labels on each link, with each kind of root, and with labels that are dearer, tied,
+  forbidden, above the ceiling or displaced. Each may take three times as long as with one edge on
+  each link, plus eight calls of `best_two`. It's only proved that the problem which is solved again
+  for each tree has at most one edge on each link.
 - That a program which imports the package can rely on these proofs, even if it says
   `must not panic` or `must terminate`. test/importer.sh proves the first example above in a new
   project, and callers of `cheapest` and `best_two` that pass on any problem.

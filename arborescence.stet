@@ -12,8 +12,7 @@ import ./solver/choices {
   Choices, arcs_as_tree, order_is_kept, roots_hang_from_top, sealed_nodes_never_end, tree_as_arcs,
 }
 import ./solver/contraction { root_groups_are_right }
-import ./solver/narrowing { best_carries_over, ranking_carries_over }
-import ./solver/parallels { thins_alike, without_parallels }
+import ./solver/parallels { Thinned, is_renumbered, ranking_carries_over, renumber, thins_alike }
 import ./solver/ranker { Ranker, are_alike, stay_alike }
 import ./solver/solution { Solution, best_is_cheapest }
 
@@ -180,8 +179,15 @@ pub fn rank(
   claim if succeeds and count > 0 { result.trees.size > 0 and problem.is_best(result.trees[0]) }
 
   // The limits have no say in which tree comes where.
-  claim if succeeds and problem.ranker(differ_by) returns start {
-    every at, tree in result.trees { start.after(at)?.next() == tree }
+  claim if succeeds and problem.ranker(differ_by) returns (start, numbering) {
+    every at, tree in result.trees {
+      start.after(at)?.next() is some(found)
+        and if numbering is some(originals) {
+          is_renumbered(found, originals, tree)
+        } else {
+          found == tree
+        }
+    }
   }
 
   claim never panics
@@ -191,23 +197,25 @@ pub fn rank(
   if count < 0 { fail Invalid.negative_count(count) }
   if margin is some(most) and most < 0 { fail Invalid.negative_margin(most) }
 
-  ranker = problem.ranker(differ_by)
+  (ranker, numbering) = problem.ranker(differ_by)
   spec ranked = ranker.problem
-  ranking = ranker.list(count, margin)
-  proof if differ_by is :parents { ranking_carries_over(ranked, problem, ranking) }
+  found = ranker.list(count, margin)
+  originals = numbering else return found
+  ranking = renumber(found, originals)
+  proof ranking_carries_over(ranked, originals, problem, found, ranking)
   ranking
 }
 
-// Fails as `cheapest` does.
-fn Problem.ranker(self, differ_by: Difference) -> Ranker {
+// Fails as `cheapest` does. By parents the ranker has its own edge numbers, so it comes with this
+// problem's number for each of its edges.
+fn Problem.ranker(self, differ_by: Difference) -> (Ranker, List<Int>?) {
   // Each listed tree pays for solving the ranker's problem again, so labels mustn't add to it.
-  claim if succeeds and differ_by is :parents { result.problem.is_free_of_labels() }
+  claim if succeeds and differ_by is :parents { result.0.problem.is_free_of_labels() }
 
   best = cheapest(self)
-  if differ_by is :edges { return Ranker.new(self, best) }
-  thinned = without_parallels(self, best)
-  proof best_carries_over(thinned, self, best)
-  Ranker.new(thinned, best)
+  if differ_by is :edges { return (Ranker.new(self, best), none) }
+  thinned = Thinned.of(self, best)
+  (Ranker.new(thinned.problem, thinned.best), thinned.originals)
 }
 
 fn Problem.solve(self) -> Solution {

@@ -30,8 +30,8 @@ pub proof fn idle_ceiling_changes_no_ranking(
   rankers_are_alike(plain, capped, differ_by)
   if rank(plain, count, margin, differ_by) returns a
       and rank(capped, count, margin, differ_by) returns b
-      and plain.ranker(differ_by) returns a_start
-      and capped.ranker(differ_by) returns b_start {
+      and plain.ranker(differ_by) returns (a_start, _)
+      and capped.ranker(differ_by) returns (b_start, _) {
     prove every at in 0..min(a.trees.size, b.trees.size) { a.trees[at] == b.trees[at] } by {
       stay_alike(a_start, b_start, at)
     }
@@ -64,7 +64,7 @@ proof fn arcs_are_alike(plain: Problem, capped: Problem, a: Choices, b: Choices)
 proof fn rankers_are_alike(plain: Problem, capped: Problem, differ_by: Difference) {
   require capped.adds_idle_ceiling_to(plain)
   claim if plain.ranker(differ_by) returns a and capped.ranker(differ_by) returns b {
-    are_alike(a, b)
+    are_alike(a.0, b.0) and a.1 == b.1
   }
 
   idle_ceiling_changes_no_tree(plain, capped)

@@ -4,7 +4,6 @@
 part proofs/region
 
 import ../arborescence { Problem, Tree, best_two, idle_ceiling_changes_no_tree }
-import ./narrowing { obeys, share_graph }
 
 // An edge that a region requires or forbids. Regions share the decisions that were made before they
 // split, since a copy for each could take memory for the square of their number.
@@ -149,6 +148,20 @@ pub spec fn Region.is_sound(self, problem: Problem) -> Bool {
     and every rival: [Int?] {
       if problem.permits(rival) and @has(rival) { @cheapest.total <= problem.total(rival) }
     }
+}
+
+// Whether two problems differ only in the edges that they require and forbid.
+spec fn share_graph(a: Problem, b: Problem) -> Bool {
+  a.node_count == b.node_count
+    and a.edges == b.edges
+    and a.roots == b.roots
+    and a.ceiling == b.ceiling
+}
+
+// Whether a tree has all of a problem's required edges, and none of its forbidden ones.
+spec fn obeys(problem: Problem, edges: [Int?]) -> Bool {
+  (every edge in problem.required { edges.has(some(edge)) })
+    and every edge in problem.forbidden { not edges.has(some(edge)) }
 }
 
 spec fn keeps_to(decisions: Frozen<Decision>?, edges: [Int?]) -> Bool {

@@ -5,22 +5,23 @@ part of parallels
 spec fn keeps_cheapest(
   problem: Problem,
   best: [Int?],
-  kept: Map<(Int, Int), Int>,
+  kept: [Int],
+  places: Map<(Int, Int), Int>,
   count: Int,
 ) -> Bool {
-  (every ends, edge in kept {
-    0 <= edge < count and ends == ends_of(problem, edge) and not problem.forbidden.has(edge)
+  (every place, edge in kept {
+    0 <= edge < count
+      and not problem.forbidden.has(edge)
+      and places.get(ends_of(problem, edge)) == place
   })
+    and (every ends, place in places {
+      0 <= place < kept.size and ends == ends_of(problem, kept[place])
+    })
     and every edge in 0..count {
       problem.forbidden.has(edge)
-        or (kept.get(ends_of(problem, edge)) is some(other)
-          and may_replace(problem, best, other, edge))
+        or (places.get(ends_of(problem, edge)) is some(place)
+          and may_replace(problem, best, kept.get(place) else -1, edge))
     }
-}
-
-// Those of the first `count` edges that aren't kept, in order.
-spec fn not_kept(problem: Problem, kept: Map<(Int, Int), Int>, count: Int) -> [Int] {
-  range_list(0, count).filter(edge => kept.get(ends_of(problem, edge)) != edge)
 }
 
 spec fn ends_of(problem: Problem, edge: Int) -> (Int, Int) {
@@ -34,48 +35,164 @@ spec fn may_replace(problem: Problem, best: [Int?], kept: Int, edge: Int) -> Boo
 
 spec fn cost_of(problem: Problem, edge: Int) -> Int { problem.edges.get(edge)?.cost else 0 }
 
-// Whether `thinned` is the problem with just the kept edges left.
-spec fn is_thinned(
-  thinned: Problem,
-  problem: Problem,
-  best: Tree,
-  kept: Map<(Int, Int), Int>,
-) -> Bool {
-  problem.is_valid()
-    and problem.is_best(best)
-    and keeps_cheapest(problem, best.edges, kept, problem.edges.size)
-    and share_graph(problem, thinned)
-    and thinned.required == problem.required
-    and every edge in 0..problem.edges.size {
-      thinned.forbidden.has(edge) == (kept.get(ends_of(problem, edge)) != edge)
-    }
+// Whether `thinned` is the whole problem and its best tree, with just the kept edges left.
+spec fn is_thinned(thinned: Thinned, whole: Problem, best: Tree, links: Links) -> Bool {
+  problem = thinned.problem
+  whole.is_valid()
+    and whole.is_best(best)
+    and keeps_cheapest(whole, best.edges, links.kept, links.places, whole.edges.size)
+    and thinned.originals == links.kept
+    and problem.node_count == whole.node_count
+    and problem.edges.size == links.kept.size
+    and (every place, edge in links.kept { problem.edges[place] == whole.edges[edge] })
+    and problem.roots == whole.roots
+    and problem.required.size == whole.required.size
+    and (every at, edge in whole.required {
+      links.places.get(ends_of(whole, edge)) == problem.required[at]
+    })
+    and problem.forbidden.is_empty()
+    and problem.ceiling == whole.ceiling
+    and thinned.best.edges == stand_in(whole, links, best.edges)
+    and thinned.best.parents == best.parents
+    and thinned.best.total == best.total
 }
 
-// The tree that has the same parents, and only kept edges.
-spec fn stand_in(problem: Problem, kept: Map<(Int, Int), Int>, edges: [Int?]) -> [Int?] {
+// The thinned problem's tree that has the same parents.
+spec fn stand_in(whole: Problem, links: Links, edges: [Int?]) -> [Int?] {
   edges.map(incoming => if incoming is some(edge) {
-    kept.get(ends_of(problem, edge))
+    links.places.get(ends_of(whole, edge))
   } else {
     none
   })
 }
 
-proof fn every_tree_has_a_stand_in(
-  thinned: Problem,
-  problem: Problem,
+// Whether, for each choice of parents that the whole problem permits, `thinned` permits just one
+// tree, and that's the cheapest.
+spec fn picks_one_of_each(thinned: Problem, originals: [Int], whole: Problem) -> Bool {
+  (every edges: [Int?] {
+    if thinned.permits(edges) {
+      is_same_tree(thinned, edges, whole, renumbered(edges, originals))
+    }
+  })
+    and (every rival: [Int?] {
+      if whole.permits(rival) {
+        any edges: [Int?] { stands_in(thinned, edges, whole, rival) }
+      }
+    })
+    and every a: [Int?] {
+      every b: [Int?] {
+        if thinned.permits(a) and thinned.permits(b) and thinned.have_same_parents(a, b) { a == b }
+      }
+    }
+}
+
+spec fn is_same_tree(thinned: Problem, edges: [Int?], whole: Problem, tree: [Int?]) -> Bool {
+  whole.permits(tree)
+    and share_parents(thinned, edges, whole, tree)
+    and thinned.total(edges) == whole.total(tree)
+}
+
+spec fn stands_in(thinned: Problem, edges: [Int?], whole: Problem, rival: [Int?]) -> Bool {
+  thinned.permits(edges)
+    and share_parents(thinned, edges, whole, rival)
+    and thinned.total(edges) <= whole.total(rival)
+}
+
+// Whether the edges of two problems give each node the same parent.
+spec fn share_parents(a: Problem, in_a: [Int?], b: Problem, in_b: [Int?]) -> Bool {
+  in_a.size == in_b.size
+    and every node in 0..in_a.size { a.parent(in_a[node]) == b.parent(in_b[node]) }
+}
+
+proof fn thinning_is_sound(thinned: Thinned, whole: Problem, best: Tree, links: Links) {
+  spec problem = thinned.problem
+
+  require is_thinned(thinned, whole, best, links)
+
+  claim problem.is_valid() and problem.is_free_of_labels()
+  claim picks_one_of_each(problem, links.kept, whole)
+  claim problem.is_best(thinned.best) and is_renumbered(thinned.best, links.kept, best)
+
+  required_edges_are_kept(thinned, whole, best, links)
+  prove every edges: [Int?] {
+    if problem.permits(edges) {
+      is_same_tree(problem, edges, whole, renumbered(edges, links.kept))
+    }
+  } by {
+    tree_carries_over(thinned, whole, best, links, edges)
+  }
+
+  prove every rival: [Int?] {
+    if whole.permits(rival) {
+      stands_in(problem, stand_in(whole, links, rival), whole, rival)
+    }
+  } by {
+    every_tree_has_a_stand_in(thinned, whole, best, links, rival)
+  }
+
+  prove every a: [Int?] {
+    every b: [Int?] {
+      if problem.permits(a) and problem.permits(b) and problem.have_same_parents(a, b) { a == b }
+    }
+  } by {
+    parents_fix_the_edges(problem, a, b)
+  }
+
+  prove renumbered(thinned.best.edges, links.kept) == best.edges
+  prove problem.accepts(thinned.best)
+}
+
+proof fn required_edges_are_kept(thinned: Thinned, whole: Problem, best: Tree, links: Links) {
+  require is_thinned(thinned, whole, best, links)
+  claim every at, place in thinned.problem.required { links.kept.get(place) == whole.required[at] }
+}
+
+proof fn tree_carries_over(
+  thinned: Thinned,
+  whole: Problem,
   best: Tree,
-  kept: Map<(Int, Int), Int>,
+  links: Links,
+  edges: [Int?],
+) {
+  require is_thinned(thinned, whole, best, links), thinned.problem.permits(edges)
+  claim is_same_tree(thinned.problem, edges, whole, renumbered(edges, links.kept))
+
+  tree = renumbered(edges, links.kept)
+  required_edges_are_kept(thinned, whole, best, links)
+  prove every at, edge in whole.required {
+    edges.has(some(thinned.problem.required[at])) and tree.has(some(edge))
+  }
+
+  parents_make_the_tree(thinned.problem, whole, edges, tree)
+  prove every node in range_list(0, whole.node_count) {
+    thinned.problem.cost_at(edges, node) == whole.cost_at(tree, node)
+  }
+}
+
+proof fn every_tree_has_a_stand_in(
+  thinned: Thinned,
+  whole: Problem,
+  best: Tree,
+  links: Links,
   rival: [Int?],
 ) {
-  require is_thinned(thinned, problem, best, kept), problem.permits(rival)
-  claim stands_in(thinned, problem, stand_in(problem, kept, rival), rival)
+  require is_thinned(thinned, whole, best, links), whole.permits(rival)
+  claim stands_in(thinned.problem, stand_in(whole, links, rival), whole, rival)
 
-  edges = stand_in(problem, kept, rival)
-  parents_make_the_tree(problem, thinned, rival, edges)
-  nodes = range_list(0, problem.node_count)
-  prove every node in nodes { problem.cost_at(edges, node) <= problem.cost_at(rival, node) } by {
-    if edges[node] == best.edges[node] and rival[node] is some(edge) {
-      best_edge_is_cheapest(problem, best, rival, node, edge)
+  edges = stand_in(whole, links, rival)
+  prove every at, place in thinned.problem.required {
+    rival.has(some(whole.required[at])) and edges.has(some(place))
+  }
+
+  parents_make_the_tree(whole, thinned.problem, rival, edges)
+  nodes = range_list(0, whole.node_count)
+  prove every node in nodes {
+    thinned.problem.cost_at(edges, node) <= whole.cost_at(rival, node)
+  } by {
+    if edges[node] is some(place)
+        and best.edges[node] == links.kept[place]
+        and rival[node] is some(edge) {
+      best_edge_is_cheapest(whole, best, rival, node, edge)
     }
   }
 }
@@ -99,7 +216,8 @@ proof fn best_edge_is_cheapest(problem: Problem, best: Tree, rival: [Int?], node
 
 // Whether edges make a tree, and how many roots it has, depends only on the parents that they give.
 proof fn parents_make_the_tree(a: Problem, b: Problem, tree: [Int?], edges: [Int?]) {
-  require share_graph(a, b), a.permits(tree), a.have_same_parents(edges, tree)
+  require a.node_count == b.node_count, a.roots == b.roots
+  require a.permits(tree), share_parents(a, tree, b, edges)
   require every node, incoming in edges { b.may_have(node, incoming) }
   require every edge in b.required { edges.has(some(edge)) }
   claim b.permits(edges)
@@ -117,7 +235,7 @@ proof fn parents_make_the_walk(
   node: Int,
   limit: Int,
 ) {
-  require share_graph(a, b), a.ends_at_root(tree, node, limit), a.have_same_parents(edges, tree)
+  require a.ends_at_root(tree, node, limit), share_parents(a, tree, b, edges)
   require every other, incoming in edges { b.may_have(other, incoming) }
   decreases limit
   claim b.ends_at_root(edges, node, limit)
@@ -127,23 +245,67 @@ proof fn parents_make_the_walk(
   }
 }
 
-proof fn parents_fix_the_edges(
-  thinned: Problem,
-  problem: Problem,
-  best: Tree,
-  kept: Map<(Int, Int), Int>,
-  a: [Int?],
-  b: [Int?],
-) {
-  require is_thinned(thinned, problem, best, kept)
-  require thinned.permits(a), thinned.permits(b), problem.have_same_parents(a, b)
+proof fn parents_fix_the_edges(problem: Problem, a: [Int?], b: [Int?]) {
+  require problem.is_free_of_labels()
+  require problem.permits(a), problem.permits(b), problem.have_same_parents(a, b)
   claim a == b
+}
+
+pub proof fn ranking_carries_over(
+  thinned: Problem,
+  originals: [Int],
+  whole: Problem,
+  found: Ranking,
+  ranking: Ranking,
+) {
+  require picks_one_of_each(thinned, originals, whole), thinned.is_ranking(found, :edges)
+  require ranking.next_total == found.next_total, ranking.trees.size == found.trees.size
+  require every at, tree in found.trees { is_renumbered(tree, originals, ranking.trees[at]) }
+  claim whole.is_ranking(ranking, :parents)
+
+  trees = ranking.trees
+  prove every at, tree in trees {
+    is_same_tree(thinned, found.trees[at].edges, whole, tree.edges)
+  }
+
+  prove every tree in trees { whole.accepts(tree) }
+
+  // A listed tree has a rival's parents just when it's that rival's stand-in.
+  prove every at, tree in trees {
+    every rival: [Int?] {
+      every edges: [Int?] {
+        if stands_in(thinned, edges, whole, rival) {
+          whole.have_same_parents(tree.edges, rival) == (edges == found.trees[at].edges)
+        }
+      }
+    }
+  } by {
+    prove if stands_in(thinned, edges, whole, rival)
+        and whole.have_same_parents(tree.edges, rival) {
+      thinned.have_same_parents(edges, found.trees[at].edges)
+    }
+  }
+
+  prove every tree in trees { whole.is_cheapest_of_its_kind(tree, :parents) }
+  prove whole.are_in_order(trees, :parents)
+  prove every edges: [Int?] {
+    if thinned.is_unlisted(edges, found.trees, :edges) {
+      whole.is_unlisted(renumbered(edges, originals), trees, :parents)
+        and whole.total(renumbered(edges, originals)) == thinned.total(edges)
+    }
+  }
+
+  prove every rival: [Int?] {
+    if whole.is_unlisted(rival, trees, :parents) {
+      ranking.next_total is some(total) and total <= whole.total(rival)
+    }
+  }
 }
 
 pub proof fn thins_alike(plain: Problem, capped: Problem, best: Tree) {
   require capped.adds_idle_ceiling_to(plain), plain.is_valid()
   require plain.is_best(best), capped.is_best(best)
-  claim if without_parallels(plain, best) returns a and without_parallels(capped, best) returns b {
-    b.adds_idle_ceiling_to(a)
+  claim if Thinned.of(plain, best) returns a and Thinned.of(capped, best) returns b {
+    b.problem.adds_idle_ceiling_to(a.problem) and a.best == b.best and a.originals == b.originals
   }
 }
