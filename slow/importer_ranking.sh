@@ -52,3 +52,23 @@ fn main() {
 }
 END
 stet prove
+
+echo "A program can rely on an idle ceiling changing neither the best tree nor the runner-up."
+cat > src/main.stet <<'END'
+import trees/arborescence { Problem, idle_ceiling_changes_no_tree }
+
+fn ignores_idle_ceiling(plain: Problem) -> Bool {
+  claim if succeeds and plain.ceiling is none { result }
+
+  capped = Problem { ..plain, ceiling: Int.max_value() }
+  proof if plain.ceiling is none { idle_ceiling_changes_no_tree(plain, capped) }
+  arborescence.cheapest(plain) == arborescence.cheapest(capped)
+    and arborescence.best_two(plain) == arborescence.best_two(capped)
+}
+
+fn main() {
+  problem = Problem { node_count: Env.args().size, edges: [], roots: :free }
+  Console.print("{ignores_idle_ceiling(problem)}")
+}
+END
+stet prove
