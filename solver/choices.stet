@@ -1,7 +1,7 @@
 // Restates a problem in the one form that the solver knows. An extra node, the top, is the only
 // root, and being a root of the problem means hanging from the top.
 
-part proofs/choices, proofs/restatement
+part lemmas/choices, lemmas/restatement
 
 import ../arborescence { NoTree, Problem, is_rising, is_subset, root_count }
 import ./constraints { Constraints }

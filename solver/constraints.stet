@@ -1,6 +1,6 @@
 // Works out which edges the required and forbidden ones leave usable.
 
-part proofs/constraints
+part lemmas/constraints
 
 import ../arborescence { Clash, NoTree, Problem }
 

@@ -9,12 +9,12 @@
 
 part search
 part soundness
-part proofs/nesting
-part proofs/growth
-part proofs/offered
-part proofs/search
-part proofs/reopening
-part proofs/root_groups, proofs/tree
+part lemmas/nesting
+part lemmas/growth
+part lemmas/offered
+part lemmas/search
+part lemmas/reopening
+part lemmas/root_groups, lemmas/tree
 
 import ../arborescence { Problem, is_rising, is_subset }
 import ./choices {

@@ -4,7 +4,7 @@
 // It's cut into heavy paths: each item continues the path of its largest child. So the way from any
 // item to the top changes paths at most log n times.
 
-part proofs/hierarchy
+part lemmas/hierarchy
 
 pub type Hierarchy {
   pub readonly top: Size,

@@ -1,7 +1,7 @@
 // Ranking by parents is ranking by edges, once each node has just one edge from each parent. Each
 // listed tree solves the problem again, so forbidding the other edges wouldn't do.
 
-part proofs/parallels
+part lemmas/parallels
 
 import ../arborescence { Problem, Ranking, Tree }
 

@@ -1,7 +1,7 @@
 // A region is a share of the trees that a ranking hasn't listed yet. Taking out its cheapest tree
 // leaves two smaller regions, as in Lawler's method, and each costs one call of `best_two`.
 
-part proofs/region
+part lemmas/region
 
 import ../arborescence { Problem, Tree, best_two, idle_ceiling_changes_no_tree }
 

@@ -3,7 +3,7 @@
 // The runner-up is found as Camerini, Fratta and Maffioli showed. One group gives up its pick for
 // another arc, and the loops are reopened again. That can change many edges inside the group.
 
-part proofs/solution, proofs/detour
+part lemmas/solution, lemmas/detour
 
 import ./choices {
   Arc, Choices, is_ranked, is_shape, ranks_fall, ranks_of, reaches_top, reaching,

@@ -4,7 +4,7 @@
 // has to enter every group. So if no arc costs less than its tolls, no tree costs less than all the
 // tolls together. That argument doesn't trust the algorithm.
 
-part proofs/tolls
+part lemmas/tolls
 
 import ./choices { Choices, is_ranked }
 import ./contraction { Contraction, levels_differ_by_paid, member_holds, only_loops_hold }
