@@ -58,6 +58,13 @@ pub spec fn Hierarchy.holds(self, ancestor: Int, item: Int) -> Bool {
   is_under(@parents, @depths, item, ancestor)
 }
 
+// Whether an item is the lowest that's at or above both of two others.
+pub spec fn Hierarchy.is_meet(self, item: Int, first: Int, second: Int) -> Bool {
+  @holds(item, first) and @holds(item, second) and every other: Int {
+    if @holds(other, first) and @holds(other, second) { @holds(other, item) }
+  }
+}
+
 // Whether each item outranks its parent, which shows that there's no loop.
 pub spec fn ranks_fall_to(top: Int, parents: [Size], ranks: [Int]) -> Bool {
   ranks.size == parents.size and every item, parent in parents {
@@ -109,11 +116,7 @@ pub fn Hierarchy.leaf_under(self, item: Size) -> Size {
 // Returns the lowest item that's at or above both.
 pub fn Hierarchy.meet(self, first: Size, second: Size) -> Size {
   proved require first < @parents.size, second < @parents.size
-  claim @holds(result, first) and @holds(result, second) and result < @parents.size
-  claim every other: Int {
-    if @holds(other, first) and @holds(other, second) { @holds(other, result) }
-  }
-
+  claim @is_meet(result, first, second) and result < @parents.size
   claim never panics
   claim terminates
 

@@ -75,6 +75,9 @@ fn Links.of(problem: Problem, best: [Int?]) -> Links {
 }
 
 fn Links.place_of(self, problem: Problem, index: Int) -> Int {
+  proved require 0 <= index < problem.edges.size, @places.has(ends_of(problem, index))
+  claim never panics
+
   edge = problem.edges[index]
   @places.get((edge.from, edge.to)) else panic("an edge that isn't forbidden is on a link")
 }

@@ -87,11 +87,13 @@ pub fn Solution.runner_up(self) -> List<Int>? {
 
   detour = try least
   arc = @choices.arc(detour.slot)
+  owner = @tolls.group_of(detour.fork, arc.to)
   proof complete_can_reopen(@contraction, @choices)
   proof ends_are_apart(@tolls, @contraction, detour.fork, arc.to)
-  slots = @contraction.reopen_through(detour.slot, arc.to, @tolls.group_of(detour.fork, arc.to))
-  proof member_holds(@contraction, @tolls.group_of(detour.fork, arc.to), arc.to)
-  proof detour_gives_a_tree(self, detour, arc, slots)
+  slots = @contraction.reopen_through(detour.slot, arc.to, owner)
+  proof member_holds(@contraction, owner, arc.to)
+  proof between_is_paid(@tolls, @contraction, detour.fork, arc.to)
+  proof detour_gives_a_tree(self, detour, arc, owner, slots)
   is_other_tree = slots != @slots and @choices.shape_of(slots) is not none
   if not is_other_tree or @choices.total(slots) != @tolls.total().plus(detour.extra_cost) {
     panic("the cheapest detour didn't give the runner-up")
@@ -107,7 +109,12 @@ data Detour { slot: Size, fork: Size, extra_cost: i128 }
 // tolls between the fork and its node.
 fn Solution.cheapest_detour(self) -> Detour? {
   claim is_least(self, result, @choices.arcs.size)
-  claim if result is some(detour) { is_detour(self, detour) }
+  claim if result is some(detour) {
+    is_detour(self, detour)
+      and @choices.arcs[detour.slot] is some(arc)
+      and detour.extra_cost == arc.cost - @tolls.between(detour.fork, arc.to)
+  }
+
   claim never panics
   claim terminates
 

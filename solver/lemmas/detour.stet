@@ -2,13 +2,6 @@
 
 part of solution
 
-// The group that gives up its pick.
-spec fn member_for(solution: Solution, fork: Size, to: Size) -> Int {
-  require fork <= solution.choices.top, to < solution.choices.top
-
-  solution.contraction.member_of(solution.tolls.group_of(fork, to), to)
-}
-
 // The node at which the best tree enters a group.
 spec fn Solution.way_into(self, group: Int) -> Int {
   @contraction.arrival(@contraction.picks, group)
@@ -54,23 +47,18 @@ proof fn way_out_is_the_way_in(solution: Solution, group: Int, node: Int, ancest
 }
 
 // The member's own pick is in the best tree, and the detour's arc doesn't begin below it.
-proof fn member_is_free(solution: Solution, from: Size, to: Size, fork: Size) {
+proof fn member_is_free(solution: Solution, from: Size, to: Size, fork: Size, owner: Size) {
   spec c = solution.contraction
-  spec member = member_for(solution, fork, to)
+  spec member = c.member_of(owner, to)
 
-  require from <= c.top,
-    to < c.top,
-    fork <= c.top,
-    fork != to,
-    solution.shape.meet(from, to) == fork
+  require from <= c.top, to < c.top, fork <= c.top, fork != to
+  require solution.shape.is_meet(fork, from, to), c.are_apart_in(owner, fork, to)
 
   claim c.payer(c.picks, member) == member
     and not solution.shape.holds(solution.way_into(member), from)
 
   shape = solution.shape
-  owner = solution.tolls.group_of(fork, to)
   entry = solution.way_into(member)
-  ends_are_apart(solution.tolls, c, fork, to)
   member_holds(c, owner, to)
   payer_holds(c, c.picks, member)
   way_out_is_the_way_in(solution, member, to, fork)
@@ -121,24 +109,34 @@ proof fn marks_follow_best_tree(
   }
 }
 
-proof fn detour_gives_a_tree(solution: Solution, detour: Detour, arc: Arc, slots: [Int]) {
+// The member of `owner` that holds the arc's end gives up its pick. If a `require` here called
+// `meet` or `between`, a program that trusts the package couldn't claim that it never panics
+// (slow/publish.sh).
+proof fn detour_gives_a_tree(
+  solution: Solution,
+  detour: Detour,
+  arc: Arc,
+  owner: Size,
+  slots: [Int],
+) {
   spec c = solution.contraction
   spec choices = solution.choices
-  spec member = member_for(solution, detour.fork, arc.to)
+  spec member = c.member_of(owner, arc.to)
   spec picks = c.picks.with_item_at(member, Pick { slot: detour.slot, to: arc.to })
 
   require is_detour(solution, detour), choices.arcs[detour.slot] == arc
+  require c.are_apart_in(owner, detour.fork, arc.to)
+  require detour.extra_cost == arc.cost - c.paid(arc.to, member) - c.toll(member)
   require 0 <= member < c.owners.size, c.can_reopen(picks), c.reopens_as(picks, slots)
 
   claim choices.is_tree(slots) and slots[arc.to] == detour.slot
   claim choices.cost(slots) == solution.tolls.sum() + detour.extra_cost
 
   complete_can_reopen(c, choices)
-  member_is_free(solution, arc.from, arc.to, detour.fork)
+  member_is_free(solution, arc.from, arc.to, detour.fork, owner)
   payer_is_kept(c, picks, member, member)
   entry_gets_the_pick(c, picks, slots, member)
   payer_is_shared(c, picks, member, arc.to)
-  between_is_paid(solution.tolls, c, detour.fork, arc.to)
   prove every node, slot in slots {
     choices.leads_to(slot, node)
       and choices.cost_at(slots, node)

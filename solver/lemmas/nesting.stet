@@ -36,6 +36,12 @@ pub spec fn Contraction.member_of(self, owner: Int, item: Int) -> Int {
   @member_of(owner, next)
 }
 
+// Whether two nodes are in different members of `owner`, which may be the top.
+pub spec fn Contraction.are_apart_in(self, owner: Int, from: Int, to: Int) -> Bool {
+  (owner == @top or (@holds(owner, from) and @holds(owner, to) and owner != to))
+    and not @holds(@member_of(owner, to), from)
+}
+
 pub proof fn member_holds(c: Contraction, owner: Int, item: Int) {
   require c.is_nested(), 0 <= item < c.owners.size
   require owner == c.top or (c.holds(owner, item) and item != owner)

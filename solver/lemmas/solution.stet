@@ -22,14 +22,13 @@ pub proof fn best_is_cheapest(solution: Solution, rival: [Int]) {
   )
 }
 
-// Whether the detour's arc isn't in the best tree, and its fork and cost are as they should be.
+// Whether the detour's arc isn't in the best tree, and its fork is where its ends meet.
 spec fn is_detour(solution: Solution, detour: Detour) -> Bool {
   arc = (solution.choices.arcs.get(detour.slot) else none) else return false
   solution.slots.get(arc.to) != detour.slot
     and detour.fork <= solution.choices.top
     and detour.fork != arc.to
-    and detour.fork == solution.shape.meet(arc.from, arc.to)
-    and detour.extra_cost == arc.cost - solution.tolls.between(detour.fork, arc.to)
+    and solution.shape.is_meet(detour.fork, arc.from, arc.to)
 }
 
 // Whether every arc outside the best tree either closes a loop, or adds no less than `least` does.

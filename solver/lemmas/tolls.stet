@@ -141,8 +141,7 @@ pub proof fn ends_are_apart(tolls: Tolls, c: Contraction, from: Size, to: Size) 
 
   require tolls.are_of(c), c.is_nested(), from <= c.top, to < c.top, from != to
 
-  claim owner == c.top or (c.holds(owner, from) and c.holds(owner, to) and owner != to)
-  claim not c.holds(c.member_of(owner, to), from)
+  claim c.are_apart_in(owner, from, to)
 
   groups_are_the_same(tolls, c, owner, from)
   member_holds(c, owner, to)
