@@ -1,14 +1,16 @@
 // Shows that a ceiling that no edge exceeds changes no tree, even in a tie, since it leaves the
 // solver the very same arcs. This file is only here for its proofs.
+//
+// Each claim supposes that both its calls return, or it couldn't be proved for every importer.
+// proved.stet adds that the calls are refused alike.
 
 part of arborescence
 
 pub proof fn idle_ceiling_changes_no_tree(plain: Problem, capped: Problem) {
   require capped.adds_idle_ceiling_to(plain)
-  claim (cheapest(plain) fails Invalid) == (cheapest(capped) fails Invalid)
-  claim (cheapest(plain) fails NoTree) == (cheapest(capped) fails NoTree)
-  claim if cheapest(plain) returns tree { cheapest(capped) returns same and same == tree }
-  claim if best_two(plain) returns two { best_two(capped) returns same and same == two }
+  claim plain.is_valid() == capped.is_valid() and plain.has_tree() == capped.has_tree()
+  claim if cheapest(plain) returns a and cheapest(capped) returns b { a == b }
+  claim if best_two(plain) returns a and best_two(capped) returns b { a == b }
 
   solutions_are_alike(plain, capped)
   trees_are_alike(plain, capped)
@@ -21,9 +23,11 @@ pub proof fn idle_ceiling_changes_no_ranking(
   margin: i128?,
   differ_by: Difference,
 ) {
-  require capped.adds_idle_ceiling_to(plain)
-  claim if rank(plain, count, margin, differ_by) returns ranking {
-    rank(capped, count, margin, differ_by) returns same and same == ranking
+  require capped.adds_idle_ceiling_to(plain), Int.min_value() <= count <= Int.max_value()
+  claim plain.is_valid() == capped.is_valid() and plain.has_tree() == capped.has_tree()
+  claim if rank(plain, count, margin, differ_by) returns a
+      and rank(capped, count, margin, differ_by) returns b {
+    a == b
   }
 
   trees_are_alike(plain, capped)

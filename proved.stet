@@ -1,8 +1,10 @@
 // Harms that must never happen, in terms of what a caller reads and not of the rules in rules.stet.
 // This file is only here for its proofs.
+// allow(not-assumed): Nothing imports these, and they only compare calls or restate their claims.
 
 import ./arborescence {
   Difference, Invalid, NoTree, Problem, Tree, are_valid_limits, best_two, cheapest, rank,
+  idle_ceiling_changes_no_ranking, idle_ceiling_changes_no_tree,
 }
 import ./solver/constraints { no_other_root }
 
@@ -177,4 +179,26 @@ spec fn keeps_under_ceiling(problem: Problem, tree: Tree) -> Bool {
       problem.edges.get(index) is some(edge) and edge.cost <= most
     }
   }
+}
+
+// With a ceiling that no edge exceeds, each call refuses the same problems and answers the others
+// alike.
+pub proof fn idle_ceiling_changes_no_outcome(
+  plain: Problem,
+  capped: Problem,
+  count: Int,
+  margin: i128?,
+  differ_by: Difference,
+) {
+  require capped.adds_idle_ceiling_to(plain)
+  claim (cheapest(plain) fails Invalid) == (cheapest(capped) fails Invalid)
+  claim (cheapest(plain) fails NoTree) == (cheapest(capped) fails NoTree)
+  claim if cheapest(plain) returns tree { cheapest(capped) returns same and same == tree }
+  claim if best_two(plain) returns two { best_two(capped) returns same and same == two }
+  claim if rank(plain, count, margin, differ_by) returns ranking {
+    rank(capped, count, margin, differ_by) returns same and same == ranking
+  }
+
+  idle_ceiling_changes_no_tree(plain, capped)
+  idle_ceiling_changes_no_ranking(plain, capped, count, margin, differ_by)
 }

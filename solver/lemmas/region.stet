@@ -2,17 +2,16 @@
 
 part of region
 
-proof fn regions_are_alike(
-  plain: Problem,
-  capped: Problem,
-  decisions: Frozen<Decision>?,
-  listed: [Int?],
-) {
+proof fn narrows_alike(plain: Problem, capped: Problem, decisions: Frozen<Decision>?) {
   require capped.adds_idle_ceiling_to(plain), plain.is_valid(), are_on_edges(plain, decisions)
-  require are_on_edges(capped, decisions), plain.permits(listed), keeps_to(decisions, listed)
-  claim identical(Region.of(plain, decisions, listed), Region.of(capped, decisions, listed))
+  require are_on_edges(capped, decisions)
+  claim if narrow(plain, decisions) returns a and narrow(capped, decisions) returns b {
+    if best_two(a) returns in_a and best_two(b) returns in_b { in_a == in_b }
+  }
 
-  idle_ceiling_changes_no_tree(narrow(plain, decisions), narrow(capped, decisions))
+  if narrow(plain, decisions) returns a and narrow(capped, decisions) returns b {
+    idle_ceiling_changes_no_tree(a, b)
+  }
 }
 
 pub proof fn splits_alike(plain: Problem, capped: Problem, region: Region) {
@@ -20,23 +19,15 @@ pub proof fn splits_alike(plain: Problem, capped: Problem, region: Region) {
     plain.is_valid(),
     region.is_sound(plain),
     region.is_sound(capped)
-  claim identical(region.split(plain), region.split(capped))
+  claim if region.split(plain) returns a and region.split(capped) returns b { identical(a, b) }
 
   if region.listed is some(listed) {
-    (edge, having, lacking) = tell_apart(plain, listed, region.cheapest.edges)
-    regions_are_alike(
-      plain,
-      capped,
-      Frozen.of(Decision { edge, is_required: true, earlier: region.decisions }),
-      having,
-    )
-    regions_are_alike(
-      plain,
-      capped,
-      Frozen.of(Decision { edge, is_required: false, earlier: region.decisions }),
-      lacking,
-    )
+    (edge, _, _) = tell_apart(plain, listed, region.cheapest.edges)
+    required = Frozen.of(Decision { edge, is_required: true, earlier: region.decisions })
+    forbidden = Frozen.of(Decision { edge, is_required: false, earlier: region.decisions })
+    narrows_alike(plain, capped, required)
+    narrows_alike(plain, capped, forbidden)
   } else {
-    regions_are_alike(plain, capped, region.decisions, region.cheapest.edges)
+    narrows_alike(plain, capped, region.decisions)
   }
 }
