@@ -12,7 +12,7 @@ import ./solver/choices {
   Choices, arcs_as_tree, order_is_kept, roots_hang_from_top, sealed_nodes_never_end, tree_as_arcs,
 }
 import ./solver/contraction { root_groups_are_right }
-import ./solver/parallels { Thinned, is_renumbered, ranking_carries_over, renumber, thins_alike }
+import ./solver/parallels { Thinned, as_listed, ranking_carries_over, renumber, thins_alike }
 import ./solver/ranker { Ranker, are_alike, stay_alike }
 import ./solver/solution { Solution, best_is_cheapest }
 
@@ -180,14 +180,7 @@ pub fn rank(
 
   // The limits have no say in which tree comes where.
   claim if succeeds and problem.ranker(differ_by) returns (start, numbering) {
-    every at, tree in result.trees {
-      start.after(at)?.next() is some(found)
-        and if numbering is some(originals) {
-          is_renumbered(found, originals, tree)
-        } else {
-          found == tree
-        }
-    }
+    every at, tree in result.trees { as_listed(start.after(at)?.next(), numbering) == tree }
   }
 
   claim never panics

@@ -103,8 +103,15 @@ pub fn renumber(ranking: Ranking, originals: [Int]) -> Ranking {
   Ranking { trees, next_total: ranking.next_total }
 }
 
+// A ranker's next tree as the caller gets it. There's no numbering if the problem wasn't thinned.
+pub spec fn as_listed(next: Tree?, numbering: List<Int>?) -> Tree? {
+  originals = numbering else return next
+  found = try next
+  Tree { ..found, edges: renumbered(found.edges, originals) }
+}
+
 // Whether `tree` is `found` with the whole problem's edge numbers.
-pub spec fn is_renumbered(found: Tree, originals: [Int], tree: Tree) -> Bool {
+spec fn is_renumbered(found: Tree, originals: [Int], tree: Tree) -> Bool {
   tree.edges == renumbered(found.edges, originals)
     and tree.parents == found.parents
     and tree.total == found.total
