@@ -12,6 +12,7 @@ pub proof fn idle_ceiling_changes_no_tree(plain: Problem, capped: Problem) {
   claim if cheapest(plain) returns a and cheapest(capped) returns b { a == b }
   claim if best_two(plain) returns a and best_two(capped) returns b { a == b }
 
+  // The solver finds the same arcs, and those stand for the same trees.
   solutions_are_alike(plain, capped)
   trees_are_alike(plain, capped)
 }

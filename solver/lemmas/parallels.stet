@@ -113,7 +113,6 @@ proof fn thinning_is_sound(thinned: Thinned, whole: Problem, best: Tree, links: 
   claim picks_one_of_each(problem, links.kept, whole)
   claim problem.is_best(thinned.best) and is_renumbered(thinned.best, links.kept, best)
 
-  required_edges_are_kept(thinned, whole, best, links)
   prove every edges: [Int?] {
     if problem.permits(edges) {
       is_same_tree(problem, edges, whole, renumbered(edges, links.kept))
@@ -130,16 +129,7 @@ proof fn thinning_is_sound(thinned: Thinned, whole: Problem, best: Tree, links: 
     every_tree_has_a_stand_in(thinned, whole, best, links, rival)
   }
 
-  prove every a: [Int?] {
-    every b: [Int?] {
-      if problem.permits(a) and problem.permits(b) and problem.have_same_parents(a, b) { a == b }
-    }
-  } by {
-    parents_fix_the_edges(problem, a, b)
-  }
-
   prove renumbered(thinned.best.edges, links.kept) == best.edges
-  prove problem.accepts(thinned.best)
 }
 
 proof fn required_edges_are_kept(thinned: Thinned, whole: Problem, best: Tree, links: Links) {
@@ -159,10 +149,6 @@ proof fn tree_carries_over(
 
   tree = renumbered(edges, links.kept)
   required_edges_are_kept(thinned, whole, best, links)
-  prove every at, edge in whole.required {
-    edges.has(some(thinned.problem.required[at])) and tree.has(some(edge))
-  }
-
   parents_make_the_tree(thinned.problem, whole, edges, tree)
   prove every node in range_list(0, whole.node_count) {
     thinned.problem.cost_at(edges, node) == whole.cost_at(tree, node)
@@ -180,10 +166,6 @@ proof fn every_tree_has_a_stand_in(
   claim stands_in(thinned.problem, stand_in(whole, links, rival), whole, rival)
 
   edges = stand_in(whole, links, rival)
-  prove every at, place in thinned.problem.required {
-    rival.has(some(whole.required[at])) and edges.has(some(place))
-  }
-
   parents_make_the_tree(whole, thinned.problem, rival, edges)
   nodes = range_list(0, whole.node_count)
   prove every node in nodes {
@@ -245,12 +227,6 @@ proof fn parents_make_the_walk(
   }
 }
 
-proof fn parents_fix_the_edges(problem: Problem, a: [Int?], b: [Int?]) {
-  require problem.is_free_of_labels()
-  require problem.permits(a), problem.permits(b), problem.have_same_parents(a, b)
-  claim a == b
-}
-
 pub proof fn ranking_carries_over(
   thinned: Problem,
   originals: [Int],
@@ -286,8 +262,6 @@ pub proof fn ranking_carries_over(
     }
   }
 
-  prove every tree in trees { whole.is_cheapest_of_its_kind(tree, :parents) }
-  prove whole.are_in_order(trees, :parents)
   prove every edges: [Int?] {
     if thinned.is_unlisted(edges, found.trees, :edges) {
       whole.is_unlisted(renumbered(edges, originals), trees, :parents)
