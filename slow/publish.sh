@@ -30,7 +30,7 @@ release_example() {
   } > src/main.stet
   stet release
   sed -n 's|.*Console.print(.*)  // ||p' src/main.stet > "$work/expected"
-  out/caller > "$work/printed"
+  out/main > "$work/printed"
   diff "$work/expected" "$work/printed"
 }
 
@@ -120,6 +120,6 @@ fn main() {
   Console.print("{ignores_idle_ceiling(problem)}")
 }
 END
-stet prove -v | tee "$work/proved"
+stet prove -v 2>&1 | tee "$work/proved"
 grep -q '^Assumed .* trees/arborescence' "$work/proved"
 grep -qx 'prove: passed.' "$work/proved"
