@@ -1,7 +1,11 @@
 # Notes
 
 ## Open questions about the spec
-None.
+- May a program that marks the release `trusted` lose a proof that compares calls? Before releases
+  could be assumed, it could prove that a ranking begins with the other calls' trees, that a higher
+  limit only adds trees, and that an idle ceiling changes no runner-up. Now it has to leave out
+  `trusted` for those, and I found no wording that avoids it. I took them to be the claims that "may
+  stay proved for the package alone", and not a breach of "can rely on as much as it can today".
 
 ## Rules that must always hold
 1. Every node except a root has exactly one parent, and following parents always ends at a root.
@@ -53,3 +57,5 @@ None.
 - An edge that's passed over still makes the problem invalid if one of its ends isn't a node.
 - A required edge that costs more than the ceiling is a clash, `:over_ceiling`. It isn't passed
   over, since a tree without it would break rule 2.
+- Publishing prints no errors, and a program that trusts the release assumes what the three calls
+  promise about their answers, their refusals, ending and not panicking.

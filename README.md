@@ -3,7 +3,8 @@
 Finds the cheapest directed tree in a graph. It picks one incoming edge for each node, so that
 everything hangs from a root at the least total cost, by Edmonds' loop-contracting algorithm.
 
-Add the package with `stet add PATH/TO/THIS/FOLDER trees/arborescence`, and then:
+Add the package with `stet add PATH/TO/THIS/FOLDER trees/arborescence`. That can take about a
+minute, since it proves again that the package can't panic. Then:
 
 ```stet
 import trees/arborescence { Edge, NoTree, Problem }
@@ -127,6 +128,26 @@ so there's no need to thin the labels yourself. Memory is what `best_two` needs,
 problem, and a few times the size of the listed trees. Neither time nor memory depends on the count,
 but a margin of 0 can still take in a vast number of tied trees.
 
+## Using a published release
+
+`stet publish DIR arborescence LABEL` writes a release. A program lists `source trees DIR` in its
+package.stet, and runs `stet add trees/arborescence LABEL`. If it then writes `trusted` at the end
+of the package's entry there, it assumes the package's claims, and needn't prove them again. That
+covers all that `cheapest`, `best_two` and `rank` each promise about their answers and refusals, and
+that they end and never panic. It also gives the package all of the program's rights, though it uses
+none. Any other program proves the claims that it relies on.
+
+These claims only compare calls or restate those promises, and are proved for the package alone:
+- All of proved.stet. Its comparisons are that the three calls agree on the best tree, the runner-up
+  and a refusal, that raising a limit only adds trees at the end, that no cheaper tree is missing
+  from a shorter ranking, and that a ceiling that no edge exceeds changes no outcome. The rest
+  restate the promises in a caller's terms.
+- For a program that trusts the release, that such a ceiling changes no runner-up and no ranking.
+  Any other program can cite `idle_ceiling_changes_no_tree` and `idle_ceiling_changes_no_ranking`
+  for those. Both kinds can cite the first for `cheapest`.
+
+So if your own proof compares calls, leave out `trusted`.
+
 ## How far you can trust it
 
 **Proved,** for every problem, of both `cheapest` and `best_two`. rules.stet defines the terms.
@@ -167,7 +188,8 @@ but a margin of 0 can still take in a vast number of tied trees.
   call is refused just when `cheapest` is, and for the same reason.
 
 **Proved of a ceiling that no edge exceeds.** All three calls give the very trees and next total
-that they give with no ceiling, even among ties, and refuse the same problems (idle_ceiling.stet).
+that they give with no ceiling, even among ties, and refuse the same problems (idle_ceiling.stet
+and proved.stet).
 
 The proofs stop at the values that the calls return. They don't say which of several tied trees,
 clashes or mistakes you get, or how long a call takes.
@@ -195,6 +217,9 @@ cheaper rests on this check, and the check is proved to pass every time (solver/
   slow/importer_ranking.sh does the same for `rank`, and has `stet add` check the package's own
   `must not panic`. That can take over a minute, so `stet test --scripts` leaves it out. Run it by
   hand from this folder after changing a claim.
+- That publishing finds no problem, that both examples above can be released from what it writes,
+  and that a program which trusts it assumes the three calls' promises. Run slow/publish.sh by hand
+  in the same way. It takes a few minutes.
 - The text of a refusal.
 - That naming an edge twice in `required` or `forbidden` is the same as naming it once. Repeating
   one in `edges` is different: it makes a parallel edge, which can give a runner-up that ties.
