@@ -1,80 +1,59 @@
-fn edges_of(rows: [(Int, Int, Int)]) -> List<Edge> {
-  rows.map(((from, to, cost)) => Edge { from, to, cost })
-}
-
-fn from_zero(node_count: Size, rows: [(Int, Int, Int)]) -> Problem {
-  Problem { node_count, edges: edges_of(rows), roots: :fixed(0) }
-}
+import ./tests/helpers { loop_of_favorites, problem_of }
 
 test "a loop of favorites is broken where that costs least" {
   // The edge into 1 is the cheaper way in, but the one into 2 replaces a dearer edge.
-  tree = cheapest(from_zero(3, [(0, 1, 10), (0, 2, 11), (1, 2, 5), (2, 1, 1)]))
+  tree = cheapest(loop_of_favorites())
   expect tree == Tree { edges: [none, 3, 1], parents: [none, 2, 0], total: 12 }
 }
 
 test "a loop inside a loop is reopened" {
-  problem = from_zero(4, [(1, 2, 1), (2, 1, 1), (2, 3, 1), (3, 1, 2), (0, 3, 50), (0, 1, 60)])
+  problem = problem_of(4, [(1, 2, 1), (2, 1, 1), (2, 3, 1), (3, 1, 2), (0, 3, 50), (0, 1, 60)])
   expect cheapest(problem) == Tree { edges: [none, 3, 0, 4], parents: [none, 3, 1, 0], total: 53 }
 }
 
 test "edges to the root or from a node to itself are never used, however cheap" {
-  problem = from_zero(2, [(1, 1, -9), (1, 0, -9), (0, 1, 4), (0, 1, 3)])
+  problem = problem_of(2, [(1, 1, -9), (1, 0, -9), (0, 1, 4), (0, 1, 3)])
   expect cheapest(problem).edges == [none, 3]
 }
 
 test "a total may be too large for an Int" {
   cost = each(Int.min_value(), Int.max_value())
-  expect cheapest(from_zero(3, [(0, 1, cost), (1, 2, cost), (2, 1, cost)])).total == i128(cost) * 2
+  expect cheapest(problem_of(3, [(0, 1, cost), (1, 2, cost), (2, 1, cost)])).total == i128(cost) * 2
 }
 
 test "all the unreachable nodes are named, and no others" {
-  problem = from_zero(5, [(0, 1, 9), (2, 1, 1), (2, 3, 1), (3, 2, 1)])
+  problem = problem_of(5, [(0, 1, 9), (2, 1, 1), (2, 3, 1), (3, 2, 1)])
   expect cheapest(problem) fails NoTree.unreachable([2, 3, 4])
 }
 
 test "a node that isn't there is refused" {
   node = each(-1, 2, Int.max_value())
-  expect cheapest(from_zero(2, [(0, 1, 1), (node, 1, 1)])) fails Invalid.edge_leaves_graph(1)
-  expect cheapest(from_zero(2, [(0, node, 1)])) fails Invalid.edge_leaves_graph(0)
-  expect cheapest(Problem {
-    node_count: 2,
-    edges: [],
-    roots: :fixed(node),
-  }) fails Invalid.no_such_root(node)
+  expect cheapest(problem_of(2, [(0, 1, 1), (node, 1, 1)])) fails Invalid.edge_leaves_graph(1)
+  expect cheapest(problem_of(2, [(0, node, 1)])) fails Invalid.edge_leaves_graph(0)
+  expect cheapest(problem_of(2, [], :fixed(node))) fails Invalid.no_such_root(node)
 }
 
 test "a node becomes a root when that costs less than its edge" {
-  edges = edges_of([(0, 1, 3), (1, 2, 8), (2, 3, 1), (3, 2, 1)])
-  forest = cheapest(Problem { node_count: 4, edges, roots: :priced([5, 5, 6, 5]) })
+  rows = [(0, 1, 3), (1, 2, 8), (2, 3, 1), (3, 2, 1)]
+  forest = cheapest(problem_of(4, rows, :priced([5, 5, 6, 5])))
   expect forest == Tree { edges: [none, 0, 3, none], parents: [none, 0, 3, none], total: 14 }
   expect forest.roots() == [0, 3]
 }
 
 test "a node with no price is never a root" {
-  edges = edges_of([(0, 1, 99)])
-  expect cheapest(Problem { node_count: 2, edges, roots: :priced([1, none]) }).total == 100
-  expect cheapest(Problem {
-    node_count: 2,
-    edges,
-    roots: :priced([none, 1]),
-  }) fails NoTree.unreachable([0])
+  rows = [(0, 1, 99)]
+  expect cheapest(problem_of(2, rows, :priced([1, none]))).total == 100
+  expect cheapest(problem_of(2, rows, :priced([none, 1]))) fails NoTree.unreachable([0])
 }
 
 test "there has to be a price for each node" {
   count = each(0, 1, 3)
-  expect cheapest(Problem {
-    node_count: 2,
-    edges: [],
-    roots: :priced(List.filled(count, some(1))),
-  }) fails Invalid.wrong_price_count(count)
-}
-
-fn from_anywhere(node_count: Size, rows: [(Int, Int, Int)]) -> Problem {
-  Problem { node_count, edges: edges_of(rows), roots: :free }
+  problem = problem_of(2, [], :priced(List.filled(count, some(1))))
+  expect cheapest(problem) fails Invalid.wrong_price_count(count)
 }
 
 test "a free root is the one that gives the lowest total" {
-  tree = cheapest(from_anywhere(3, [(0, 1, 2), (1, 2, 7), (2, 0, 3)]))
+  tree = cheapest(problem_of(3, [(0, 1, 2), (1, 2, 7), (2, 0, 3)], :free))
   expect tree.roots() == [2] and tree.total == 5
 }
 
@@ -82,23 +61,23 @@ test "a free root stays single, however much a second one would save" {
   high = Int.max_value()
   low = Int.min_value()
   rows = [(0, 1, high), (1, 2, high), (2, 3, high), (3, 2, low), (2, 1, low)]
-  expect cheapest(from_anywhere(4, rows)).roots() == [0]
+  expect cheapest(problem_of(4, rows, :free)).roots() == [0]
 }
 
 test "when no node reaches all the others, the groups that need a root are named" {
-  problem = from_anywhere(5, [(0, 3, 1), (3, 0, 1), (3, 1, 1), (2, 1, 1)])
+  problem = problem_of(5, [(0, 3, 1), (3, 0, 1), (3, 1, 1), (2, 1, 1)], :free)
   expect cheapest(problem) fails NoTree.no_common_root([[0, 3], [2], [4]])
 }
 
 test "a graph with no nodes has the empty tree" {
-  problem = Problem { node_count: 0, edges: [], roots: each(Roots.free, Roots.priced([])) }
+  problem = problem_of(0, [], each(Roots.free, Roots.priced([])))
   expect cheapest(problem) == Tree { edges: [], parents: [], total: 0 }
 }
 
 // The best tree has edges 0 and 2.
 fn triangle(take required: List<Int>, take forbidden: List<Int>) -> Problem {
   rows = [(0, 1, 1), (0, 2, 5), (1, 2, 1), (2, 1, 3), (1, 0, 1), (2, 2, 0)]
-  Problem { ..from_zero(3, rows), required, forbidden }
+  Problem { ..problem_of(3, rows), required, forbidden }
 }
 
 test "a required edge is used and a forbidden one isn't" {
@@ -121,13 +100,9 @@ test "required edges that clash are named" {
 }
 
 test "a required edge that only hangs from a loop isn't named with it" {
-  edges = edges_of([(1, 0, 1), (2, 1, 1), (3, 2, 1), (1, 3, 1)])
-  expect cheapest(Problem {
-    node_count: 4,
-    edges,
-    roots: :free,
-    required: [0, 1, 2, 3],
-  }) fails NoTree.clash(:cycle([1, 2, 3]))
+  rows = [(1, 0, 1), (2, 1, 1), (3, 2, 1), (1, 3, 1)]
+  problem = Problem { ..problem_of(4, rows, :free), required: [0, 1, 2, 3] }
+  expect cheapest(problem) fails NoTree.clash(:cycle([1, 2, 3]))
 }
 
 test "a required edge can cut nodes off, by displacing the only way in" {
@@ -152,20 +127,20 @@ test "an invalid problem comes before a clash, and a clash before unreachable no
 
 test "the runner-up may turn a whole path round" {
   rows = [(0, 1, 9), (1, 2, 1), (2, 3, 1), (0, 3, 10), (3, 2, 1), (2, 1, 1)]
-  two = best_two(from_zero(4, rows))
+  two = best_two(problem_of(4, rows))
   expect two.best.parents == [none, 0, 1, 2] and two.best.total == 11
   expect two.runner_up == Tree { edges: [none, 5, 4, 3], parents: [none, 2, 3, 0], total: 12 }
 }
 
 test "a parallel edge at the same cost makes a runner-up that ties" {
-  two = best_two(from_zero(2, [(0, 1, 4), (0, 1, 4)]))
+  two = best_two(problem_of(2, [(0, 1, 4), (0, 1, 4)]))
   expect two.best.edges == [none, 0]
   expect two.runner_up == Tree { edges: [none, 1], parents: [none, 0], total: 4 }
 }
 
 test "the runner-up may have another root, but not a second free one" {
-  expect best_two(from_anywhere(2, [(0, 1, 1), (1, 0, 7)])).runner_up?.parents == [1, none]
-  expect best_two(from_anywhere(2, [(0, 1, Int.max_value())])).runner_up is none
+  expect best_two(problem_of(2, [(0, 1, 1), (1, 0, 7)], :free)).runner_up?.parents == [1, none]
+  expect best_two(problem_of(2, [(0, 1, Int.max_value())], :free)).runner_up is none
 }
 
 test "the runner-up keeps to the required and forbidden edges" {

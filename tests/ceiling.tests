@@ -2,38 +2,19 @@ import arborescence {
   Difference, Edge, Invalid, NoTree, Problem, Ranking, best_two, cheapest, rank,
 }
 import random
-import ./cases { graph_a, problem_of, summary }
+import ./helpers { expect_refusal, loop_of_favorites, problem_of, summary, top_two }
 import ./samples { constrain, random_problem }
 
 fn capped(problem: Problem, ceiling: Int) -> Problem { Problem { ..problem, ceiling } }
 
-// Writes the best tree, and then any runner-up.
-fn top_two(problem: Problem) -> Text {
-  two = best_two(problem)
-  expect cheapest(problem) == two.best
-  var trees = List.filled(1, two.best)
-  if two.runner_up is some(tree) { trees.push(tree) }
-  summary(Ranking { trees, next_total: none })
-}
-
-fn expect_refusal(problem: Problem, expected: NoTree) {
-  expect cheapest(problem) fails NoTree(reason) and reason == expected
-  expect best_two(problem) fails NoTree(reason) and reason == expected
-  for differ_by in Difference.all {
-    for count in [5, 0] {
-      expect rank(problem, count, differ_by: differ_by) fails NoTree(reason) and reason == expected
-    }
-  }
-}
-
 test "an edge at the ceiling stays, and one above it is passed over" {
-  expect top_two(capped(graph_a(), 11)) == "[- 3 1] 12, [- 0 2] 15"
-  expect top_two(capped(graph_a(), 10)) == "[- 0 2] 15"
-  expect top_two(Problem { ..graph_a(), ceiling: 10, forbidden: [1] }) == "[- 0 2] 15"
+  expect top_two(capped(loop_of_favorites(), 11)) == "[- 3 1] 12, [- 0 2] 15"
+  expect top_two(capped(loop_of_favorites(), 10)) == "[- 0 2] 15"
+  expect top_two(Problem { ..loop_of_favorites(), ceiling: 10, forbidden: [1] }) == "[- 0 2] 15"
 }
 
 test "a path can't use an edge that's passed over" {
-  expect_refusal(capped(graph_a(), 9), :unreachable([1, 2]))
+  expect_refusal(capped(loop_of_favorites(), 9), :unreachable([1, 2]))
 }
 
 test "the ceiling doesn't limit a root's price or a tree's total" {
@@ -67,15 +48,15 @@ test "the ceiling may be at either end of Int's range" {
 }
 
 test "an edge that's passed over still needs both its ends to be nodes" {
-  edges = graph_a().edges + [Edge { from: 0, to: 7, cost: 99 }]
-  problem = Problem { ..graph_a(), edges, ceiling: 20 }
+  edges = loop_of_favorites().edges + [Edge { from: 0, to: 7, cost: 99 }]
+  problem = Problem { ..loop_of_favorites(), edges, ceiling: 20 }
   expect cheapest(problem) fails Invalid.edge_leaves_graph(4)
   expect best_two(problem) fails Invalid.edge_leaves_graph(4)
   expect rank(problem, 5) fails Invalid.edge_leaves_graph(4)
 }
 
 test "a required edge above the ceiling is a clash, which comes before unreachable nodes" {
-  problem = Problem { ..graph_a(), required: [1] }
+  problem = Problem { ..loop_of_favorites(), required: [1] }
   expect top_two(capped(problem, 11)) == "[- 3 1] 12, [- 0 1] 21"
   expect_refusal(capped(problem, each(10, 9)), :clash(:over_ceiling(1)))
 }

@@ -1,7 +1,7 @@
 // A ranking by parents, where every link has two labels. It has to keep the caller's edge numbers.
 
 import arborescence { NoTree, Problem, rank }
-import ./cases { problem_of, summary }
+import ./helpers { problem_of, summary }
 
 fn graph_c() -> Problem {
   from_root = [(0, 1, 14), (0, 1, 10), (0, 2, 11), (0, 2, 30)]

@@ -1,21 +1,24 @@
 import arborescence { Edge, Invalid, NoTree, Problem, Ranking, Tree, rank }
-import ./cases { graph_a, problem_of, summary }
+import ./helpers { loop_of_favorites, problem_of, summary }
 
 // It has a second edge from 2 to 1.
 fn graph_b() -> Problem {
-  Problem { ..graph_a(), edges: graph_a().edges + [Edge { from: 2, to: 1, cost: 2 }] }
+  Problem {
+    ..loop_of_favorites(),
+    edges: loop_of_favorites().edges + [Edge { from: 2, to: 1, cost: 2 }],
+  }
 }
 
 test "trees are listed up to the count, and the next total says what was cut" {
   count = each(3, 10, Int.max_value())
-  expect summary(rank(graph_a(), count)) == "[- 3 1] 12, [- 0 2] 15, [- 0 1] 21"
-  expect summary(rank(graph_a(), 2)) == "[- 3 1] 12, [- 0 2] 15, next 21"
-  expect summary(rank(graph_a(), 0)) == "next 12"
+  expect summary(rank(loop_of_favorites(), count)) == "[- 3 1] 12, [- 0 2] 15, [- 0 1] 21"
+  expect summary(rank(loop_of_favorites(), 2)) == "[- 3 1] 12, [- 0 2] 15, next 21"
+  expect summary(rank(loop_of_favorites(), 0)) == "next 12"
 }
 
 test "a tree is listed if it's just at the margin, but not if it's past it" {
-  expect summary(rank(graph_a(), 10, margin: 3)) == "[- 3 1] 12, [- 0 2] 15, next 21"
-  expect summary(rank(graph_a(), 10, margin: each(2, 0))) == "[- 3 1] 12, next 15"
+  expect summary(rank(loop_of_favorites(), 10, margin: 3)) == "[- 3 1] 12, [- 0 2] 15, next 21"
+  expect summary(rank(loop_of_favorites(), 10, margin: each(2, 0))) == "[- 3 1] 12, next 15"
 }
 
 test "the margin is exact, however large the numbers are" {
@@ -55,19 +58,21 @@ test "a graph with no nodes has just the empty tree" {
 }
 
 test "a problem with no tree is refused, even for a count of 0" {
-  looped = Problem { ..graph_a(), required: [2, 3] }
+  looped = Problem { ..loop_of_favorites(), required: [2, 3] }
   expect rank(looped, each(5, 0)) fails NoTree.clash(:cycle([3, 2]))
 }
 
 test "a negative count comes after the problem's mistakes, and before its lack of a tree" {
-  expect rank(Problem { ..graph_a(), required: [4] }, -1) fails Invalid.no_such_edge(4)
-  expect rank(Problem { ..graph_a(), required: [2, 3] }, -1) fails Invalid.negative_count(-1)
-  expect rank(Problem { ..graph_a(), node_count: 4 }, -1) fails Invalid.negative_count(-1)
+  problem = loop_of_favorites()
+  expect rank(Problem { ..problem, required: [4] }, -1) fails Invalid.no_such_edge(4)
+  expect rank(Problem { ..problem, required: [2, 3] }, -1) fails Invalid.negative_count(-1)
+  expect rank(Problem { ..problem, node_count: 4 }, -1) fails Invalid.negative_count(-1)
 }
 
 test "so does a negative margin, which comes after a negative count" {
-  looped = Problem { ..graph_a(), required: [2, 3] }
-  expect rank(Problem { ..graph_a(), required: [4] }, 5, margin: -1) fails Invalid.no_such_edge(4)
+  problem = loop_of_favorites()
+  looped = Problem { ..problem, required: [2, 3] }
+  expect rank(Problem { ..problem, required: [4] }, 5, margin: -1) fails Invalid.no_such_edge(4)
   expect rank(looped, each(5, 0), margin: -1) fails Invalid.negative_margin(-1)
   expect rank(looped, -2, margin: -1) fails Invalid.negative_count(-2)
 }
