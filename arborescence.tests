@@ -1,4 +1,6 @@
+import random
 import ./tests/helpers { loop_of_favorites, problem_of }
+import ./tests/samples { constrain, random_problem }
 
 test "a loop of favorites is broken where that costs least" {
   // The edge into 1 is the cheaper way in, but the one into 2 replaces a dearer edge.
@@ -84,6 +86,20 @@ test "a required edge is used and a forbidden one isn't" {
   expect cheapest(triangle([], [])).edges == [none, 0, 2]
   expect cheapest(triangle([3, 3], [])).edges == [none, 3, 1]
   expect cheapest(triangle([], [2, 2])).edges == [none, 0, 1]
+}
+
+test "listing the required and forbidden edges twice changes nothing" (seed: Int) {
+  var rng = random.new(seed)
+  var problem = random_problem(edit rng, 5, 15)
+  constrain(edit rng, edit problem)
+  Problem { required, forbidden, .. } = problem
+  twice = Problem { ..problem, required: required + required, forbidden: forbidden + forbidden }
+  two = best_two(problem) catch NoTree(reason) {
+    expect best_two(twice) fails NoTree(same) and same == reason
+    return
+  }
+
+  expect best_two(twice) == two
 }
 
 test "a node with a required edge isn't a root, however low its price" {

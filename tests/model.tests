@@ -1,7 +1,7 @@
 // A slow model, written from the spec's words. It tries every way of giving each node an incoming
 // edge or none, and shares no code with the package.
 
-import arborescence { Clash, Difference, NoTree, Problem, Tree }
+import arborescence { Clash, Difference, Edge, NoTree, Problem, Roots, Tree }
 
 // Returns every permitted tree, cheapest first.
 pub fn all_trees(problem: Problem) -> List<Tree> {
@@ -154,4 +154,16 @@ fn is_real(problem: Problem, clash: Clash) -> Bool {
         and sources == targets[1..] + targets[..1]
     }
   }
+}
+
+test "the model won't take a loop of required edges for unreachable nodes" {
+  edges: List<Edge> = [Edge { from: 1, to: 2, cost: 0 }, Edge { from: 2, to: 1, cost: 0 }]
+  problem = Problem { node_count: 3, edges, roots: :fixed(0), required: [0, 1] }
+  expect explains(problem, :clash(:cycle([0, 1])))
+  expect not explains(problem, :unreachable([1, 2]))
+}
+
+test "the model won't ask for a common root unless the root is free" {
+  problem = Problem { node_count: 2, edges: [], roots: each(Roots.free, Roots.fixed(0)) }
+  expect explains(problem, :no_common_root([[0], [1]])) == (problem.roots is :free)
 }

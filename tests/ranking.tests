@@ -1,13 +1,7 @@
-import arborescence { Edge, Invalid, NoTree, Problem, Ranking, Tree, rank }
-import ./helpers { loop_of_favorites, problem_of, summary }
+// Ranking by edges, and the limits and refusals that every ranking has.
 
-// It has a second edge from 2 to 1.
-fn graph_b() -> Problem {
-  Problem {
-    ..loop_of_favorites(),
-    edges: loop_of_favorites().edges + [Edge { from: 2, to: 1, cost: 2 }],
-  }
-}
+import arborescence { Invalid, NoTree, Problem, Ranking, Tree, rank }
+import ./helpers { loop_of_favorites, problem_of, summary }
 
 test "trees are listed up to the count, and the next total says what was cut" {
   count = each(3, 10, Int.max_value())
@@ -29,20 +23,6 @@ test "the margin is exact, however large the numbers are" {
   expect summary(rank(problem, most, margin: i128.max_value())) == both
   expect summary(rank(problem, most, margin: most - 1))
     == "[- 0 2] 9223372036854775807, next 18446744073709551614"
-}
-
-test "a parallel edge makes a different tree by edges, but not by parents" {
-  expect summary(rank(graph_b(), 10)) == "[- 3 1] 12, [- 4 1] 13, [- 0 2] 15, [- 0 1] 21"
-  expect summary(rank(graph_b(), 10, differ_by: :parents)) == "[- 3 1] 12, [- 0 2] 15, [- 0 1] 21"
-  expect rank(graph_b(), 1).next_total == 13
-  expect rank(graph_b(), 1, differ_by: :parents).next_total == 15
-}
-
-test "by parents, a dearer parallel edge is used if the cheaper one isn't permitted" {
-  expect summary(rank(Problem { ..graph_b(), forbidden: [3] }, 10, differ_by: :parents))
-    == "[- 4 1] 13, [- 0 2] 15, [- 0 1] 21"
-  expect summary(rank(Problem { ..graph_b(), required: [4] }, 10, differ_by: :parents))
-    == "[- 4 1] 13"
 }
 
 test "a ranking may move a free root, or add priced ones" {

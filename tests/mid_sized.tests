@@ -1,12 +1,13 @@
-// Problems that are too large for the model. The package checks its own answers and panics at a
-// wrong one, so these mostly show that it doesn't panic where loops nest deeply.
+// Problems of 7 to 30 nodes, which is too many for the model to try every tree. The package checks
+// its own answers and panics at a wrong one, so these mostly show that it doesn't panic where loops
+// nest deeply.
 
-import arborescence { NoTree, Problem, best_two, cheapest }
+import arborescence { NoTree, best_two, cheapest }
 import random
 import ./model
 import ./samples { constrain, random_problem }
 
-test "larger problems are solved, or their obstacles are named exactly" (seed: Int) {
+test "mid-sized problems are solved, or their obstacles are named exactly" (seed: Int) {
   var rng = random.new(seed)
   node_count = 7 + rng.below(24)
   edge_count = node_count * (1 + rng.below(12))
