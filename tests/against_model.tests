@@ -21,12 +21,13 @@ fn expect_agreement(problem: Problem) {
   if two.runner_up is some(tree) { expect tree != best and trees.has(tree) }
 }
 
-test "small problems get the answer that trying every tree gives" (seed: Int) {
+fn try_small_problems(seed: Int, has_ceiling: Bool) {
   var rng = random.new(seed)
   for node_count in 1..=6 {
     for _ in 0..5 {
       edge_count = rng.below(4 * node_count)
       var problem = random_problem(edit rng, node_count, edge_count)
+      if has_ceiling { set_ceiling(edit rng, edit problem) }
       expect_agreement(problem)
       constrain(edit rng, edit problem)
       expect_agreement(problem)
@@ -34,16 +35,10 @@ test "small problems get the answer that trying every tree gives" (seed: Int) {
   }
 }
 
-test "small problems with a ceiling get the answer that trying every tree gives" (seed: Int) {
-  var rng = random.new(seed)
-  for node_count in 1..=6 {
-    for _ in 0..5 {
-      edge_count = rng.below(4 * node_count)
-      var problem = random_problem(edit rng, node_count, edge_count)
-      set_ceiling(edit rng, edit problem)
-      expect_agreement(problem)
-      constrain(edit rng, edit problem)
-      expect_agreement(problem)
-    }
-  }
+test "small problems get the answer that trying every tree gives" (seed: Int) {
+  try_small_problems(seed, has_ceiling: false)
+}
+
+test "so do small problems with a ceiling" (seed: Int) {
+  try_small_problems(seed, has_ceiling: true)
 }

@@ -34,25 +34,22 @@ fn expect_agreement(edit rng: Rng, problem: Problem, differ_by: Difference) {
   expect near.next_total == expected.get(size)?.total
 }
 
-test "small problems get the ranking that trying every tree gives" (seed: Int) {
+fn try_small_problems(seed: Int, has_ceiling: Bool) {
   var rng = random.new(seed)
   for node_count in 1..=5 {
     edge_count = rng.below(4 * node_count)
     var problem = random_problem(edit rng, node_count, edge_count)
+    if has_ceiling { set_ceiling(edit rng, edit problem) }
     for differ_by in Difference.all { expect_agreement(edit rng, problem, differ_by) }
     constrain(edit rng, edit problem)
     for differ_by in Difference.all { expect_agreement(edit rng, problem, differ_by) }
   }
 }
 
-test "small problems with a ceiling get the ranking that trying every tree gives" (seed: Int) {
-  var rng = random.new(seed)
-  for node_count in 1..=5 {
-    edge_count = rng.below(4 * node_count)
-    var problem = random_problem(edit rng, node_count, edge_count)
-    set_ceiling(edit rng, edit problem)
-    for differ_by in Difference.all { expect_agreement(edit rng, problem, differ_by) }
-    constrain(edit rng, edit problem)
-    for differ_by in Difference.all { expect_agreement(edit rng, problem, differ_by) }
-  }
+test "small problems get the ranking that trying every tree gives" (seed: Int) {
+  try_small_problems(seed, has_ceiling: false)
+}
+
+test "so do small problems with a ceiling" (seed: Int) {
+  try_small_problems(seed, has_ceiling: true)
 }
