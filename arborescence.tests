@@ -1,5 +1,5 @@
 import random
-import ./tests/helpers { loop_of_favorites, problem_of }
+import ./tests/helpers { expect_refusal, labeled_ring, loop_of_favorites, problem_of, top_two }
 import ./tests/samples { constrain, random_problem }
 
 test "a loop of favorites is broken where that costs least" {
@@ -42,10 +42,21 @@ test "a node becomes a root when that costs less than its edge" {
   expect forest.roots() == [0, 3]
 }
 
+test "a price may be negative" {
+  problem = problem_of(3, [(0, 1, 0), (1, 2, 3), (0, 2, 6)], :priced([-5, -1, none]))
+  expect top_two(problem) == "[- - 1] -3, [- 0 1] -2"
+  expect cheapest(problem).roots() == [0, 1]
+}
+
 test "a node with no price is never a root" {
   rows = [(0, 1, 99)]
   expect cheapest(problem_of(2, rows, :priced([1, none]))).total == 100
   expect cheapest(problem_of(2, rows, :priced([none, 1]))) fails NoTree.unreachable([0])
+}
+
+test "if no node has a price, they're all unreachable" {
+  problem = Problem { ..labeled_ring(), roots: :priced([none, none, none]) }
+  expect_refusal(problem, :unreachable([0, 1, 2]))
 }
 
 test "there has to be a price for each node" {
@@ -74,6 +85,15 @@ test "when no node reaches all the others, the groups that need a root are named
 test "a graph with no nodes has the empty tree" {
   problem = problem_of(0, [], each(Roots.free, Roots.priced([])))
   expect cheapest(problem) == Tree { edges: [], parents: [], total: 0 }
+}
+
+test "a graph with no nodes can't have a fixed root" {
+  expect cheapest(problem_of(0, [], :fixed(0))) fails Invalid.no_such_root(0)
+}
+
+test "a lone node is a root, even with a cheap edge to itself" {
+  expect top_two(problem_of(1, [(0, 0, -9)], :free)) == "[-] 0"
+  expect top_two(problem_of(1, [(0, 0, -9)], :priced([7]))) == "[-] 7"
 }
 
 // The best tree has edges 0 and 2.
@@ -123,6 +143,12 @@ test "a required edge that only hangs from a loop isn't named with it" {
 
 test "a required edge can cut nodes off, by displacing the only way in" {
   expect cheapest(triangle([3], [1])) fails NoTree.unreachable([1, 2])
+}
+
+test "a required edge can leave no node to be the free root" {
+  problem = problem_of(3, [(0, 1, 1), (1, 2, 1), (2, 1, 1)], :free)
+  expect top_two(problem) == "[- 0 1] 2"
+  expect_refusal(Problem { ..problem, required: [2] }, :no_common_root([[0], [1, 2]]))
 }
 
 test "an edge that isn't there can't be required or forbidden" {

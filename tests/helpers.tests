@@ -17,6 +17,11 @@ pub fn loop_of_favorites() -> Problem {
   problem_of(3, [(0, 1, 10), (0, 2, 11), (1, 2, 5), (2, 1, 1)])
 }
 
+// A ring with a free root, where two of the three links have a second label.
+pub fn labeled_ring() -> Problem {
+  problem_of(3, [(0, 1, 11), (0, 1, 1), (1, 2, 2), (2, 0, 7), (2, 0, 4)], :free)
+}
+
 // Writes each tree as its nodes' incoming edges and its total, and then any next total.
 pub fn summary(ranking: Ranking) -> Text {
   var parts = List<Text>()

@@ -25,6 +25,14 @@ test "the margin is exact, however large the numbers are" {
     == "[- 0 2] 9223372036854775807, next 18446744073709551614"
 }
 
+test "the margin may be too large for an Int" {
+  least = Int.min_value()
+  problem = problem_of(2, [(0, 1, Int.max_value())], :priced([least, least]))
+  best = "[- -] -18446744073709551616"
+  expect summary(rank(problem, 10, margin: 18446744073709551614)) == "{best}, next -1"
+  expect summary(rank(problem, 10, margin: 18446744073709551615)) == "{best}, [- 0] -1"
+}
+
 test "a ranking may move a free root, or add priced ones" {
   rows = [(0, 1, 1), (1, 2, 2), (2, 0, 4)]
   expect summary(rank(problem_of(3, rows, :free), 10)) == "[- 0 1] 3, [2 0 -] 5, [2 - 1] 6"

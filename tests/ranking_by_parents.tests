@@ -2,7 +2,7 @@
 // caller's edge numbers.
 
 import arborescence { Edge, NoTree, Problem, rank }
-import ./helpers { loop_of_favorites, problem_of, summary }
+import ./helpers { labeled_ring, loop_of_favorites, problem_of, summary }
 
 // Edge 4 is a dearer label for edge 3.
 fn one_spare_label() -> Problem {
@@ -26,6 +26,16 @@ test "a parallel edge makes a different tree by edges, but not by parents" {
   expect rank(problem, 1, differ_by: :parents).next_total == 15
 }
 
+test "a spare label is left for the next total by edges, but not by parents" {
+  three = "[- 1 2] 3, [4 1 -] 5, [4 - 2] 6"
+  expect summary(rank(labeled_ring(), 3)) == "{three}, next 8"
+  expect summary(rank(labeled_ring(), 3, differ_by: :parents)) == three
+}
+
+test "a count of 0 lists nothing, and its next total is the best" {
+  expect summary(rank(labeled_ring(), 0, differ_by: :parents)) == "next 3"
+}
+
 test "a dearer parallel edge is used if the cheaper one isn't permitted" {
   expect by_parents(Problem { ..one_spare_label(), forbidden: [3] })
     == "[- 4 1] 13, [- 0 2] 15, [- 0 1] 21"
@@ -40,6 +50,11 @@ test "a link gets a dearer label if the cheapest is forbidden, or that one is re
   expect by_parents(Problem { ..two_labels_each(), forbidden: [1, 7] })
     == "[- 6 2] 13, [- 0 5] 19, [- 0 2] 25"
   expect by_parents(Problem { ..two_labels_each(), required: [0] }) == "[- 0 5] 19, [- 0 2] 25"
+}
+
+test "a label may be required twice, or forbidden twice" {
+  expect by_parents(Problem { ..labeled_ring(), required: [0, 0], forbidden: [4, 4] })
+    == "[- 0 2] 13, [3 0 -] 18"
 }
 
 test "a link is passed over if its labels that aren't forbidden are all above the ceiling" {
