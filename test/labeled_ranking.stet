@@ -3,7 +3,8 @@
 
 import arborescence { Edge, Problem, Ranking, Roots, best_two, rank }
 import random { Rng }
-import tasks
+import ./support/graphs { sentence, totals_of }
+import ./support/timing { Fault, run_within_limits, timed }
 
 // It may take this many times as long as with one edge on each link, and this many calls of
 // `best_two` on top. It needs about one and two.
@@ -13,30 +14,13 @@ const calls_of_best_two = 8
 // `thinned` is the same problem, with just the edge that each link would use.
 data Case { name: Text, labeled: Problem, thinned: Problem, count: Size }
 
-type Fault = wrong_totals(Text) | wrong_labels(Text) | too_slow(Text)
-
-// Each of 100 nodes has edges to each other, which cost more the further apart they are. The last
-// of a link's labels is its cheapest.
-fn sentence(labels: Size) -> Problem {
-  var edges = List<Edge>()
-  for from in 0..100 {
-    for to in 0..100 {
-      if from == to { continue }
-      for label in reverse 0..labels {
-        edges.push(Edge { from, to, cost: 100 * (from - to).abs() + label })
-      }
-    }
-  }
-
-  Problem { node_count: 100, edges, roots: :fixed(0) }
-}
-
 fn rank_a_sentence() {
   name = "fifty labels"
-  ranking = run(Case { name, labeled: sentence(50), thinned: sentence(1), count: 1000 })
+  labeled = sentence(words: 100, labels: 50)
+  ranking = run(Case { name, labeled, thinned: sentence(words: 100, labels: 1), count: 1000 })
   expected =
     List.filled(1, i128(9900)) + List.filled(196, i128(10000)) + List.filled(803, i128(10100))
-  if totals(ranking) != expected or ranking.next_total != 10100 { fail Fault.wrong_totals(name) }
+  if totals_of(ranking) != (expected, 10100) { fail Fault.wrong_answer(name) }
   for tree in ranking.trees {
     if tree.edges.any(incoming => incoming is some(edge) and edge % 50 != 49) {
       fail Fault.wrong_labels(name)
@@ -86,37 +70,20 @@ fn random_case(edit rng: Rng, take roots: Roots, spare: Spare) -> Case {
   Case { name: "{spare} labels, {labeled.roots}", labeled, thinned, count: 5000 }
 }
 
-fn totals(ranking: Ranking) -> List<i128> { ranking.trees.map(tree => tree.total) }
-
-// A busy machine can slow any one call down, so a case only fails if it's slow three times running.
-fn run(case: Case) -> Ranking {
-  Case { name, labeled, thinned, count } = case
-  for _ in 0..3 {
-    (expected, thinned_time) = timed(() => rank(thinned, count))
-    (_, best_two_time) = timed(() => best_two(labeled))
-    limit = thinned_time * slowdown + best_two_time * calls_of_best_two
-    (ranking, took) = timed(
-      () => tasks.isolated(
-        tasks.Limits { cpu: :total(limit * 10) },
-        () => rank(labeled, count, differ_by: :parents),
-      )
-    )
-
-    Console.print("{name}: {ranking.trees.size} trees in {took}, of {limit} allowed")
-    if totals(ranking) != totals(expected) or ranking.next_total != expected.next_total {
-      fail Fault.wrong_totals(name)
-    }
-
-    if took <= limit { return ranking }
-  }
-
-  fail Fault.too_slow(name)
+fn time_limit(case: Case) -> Duration {
+  (_, thinned_time) = timed(() => rank(case.thinned, case.count))
+  (_, best_two_time) = timed(() => best_two(case.labeled))
+  thinned_time * slowdown + best_two_time * calls_of_best_two
 }
 
-fn timed<T: Owned, E>(work: fn() -> T fails E) -> (T, Duration) {
-  start = Clock.monotonic()
-  answer = work()
-  (answer, Clock.monotonic() - start)
+fn run(case: Case) -> Ranking {
+  expected = rank(case.thinned, case.count)
+  run_within_limits(
+    "{case.name}, {expected.trees.size} trees",
+    time_limit: () => time_limit(case),
+    work: () => rank(case.labeled, case.count, differ_by: :parents),
+    is_right: ranking => totals_of(ranking) == totals_of(expected),
+  )
 }
 
 fn main() {

@@ -4,7 +4,8 @@
 
 import arborescence { Edge, NoTree, Problem, best_two }
 import random
-import tasks
+import ./support/graphs { ring }
+import ./support/timing { run_within_limits, scale, timed }
 
 // A call may take as long as sorting this many numbers for each node and edge, which makes the
 // limit fit the machine. That's about four times what the slowest shape needs, and work that grows
@@ -18,8 +19,6 @@ type Outcome = totals(i128, i128?) | refused(NoTree)
 
 // The outcome is none if all that's known is that there are two trees.
 data Case { shape: Text, problem: Problem, outcome: Outcome? = none }
-
-type Fault = wrong_outcome(Text) | too_slow(Text)
 
 // Every loop of favorites lies inside the next, and the only ways in are at the two ends.
 fn nested(size: Size) -> Case {
@@ -64,17 +63,11 @@ fn comb(size: Size) -> Case {
   Case { shape: "comb", problem, outcome: :totals(0, 1) }
 }
 
-fn ring_edges(size: Size) -> List<Edge> {
-  List.filled_by(size, node => Edge { from: node, to: (node + 1) % size, cost: node })
-}
-
-// One loop through every node, most of it required.
-fn ring(size: Size) -> Case {
-  edges = ring_edges(size)
-  required = List.filled_by(size - 2, edge => edge)
-  whole = edges.sum(edge => edge.cost)
-  problem = Problem { node_count: size, edges, roots: :free, required }
-  Case { shape: "one ring", problem, outcome: :totals(whole - (size - 1), whole - (size - 2)) }
+// All but the two dearest edges are required.
+fn pinned_ring(size: Size) -> Case {
+  problem = Problem { ..ring(size), required: List.filled_by(size - 2, edge => edge) }
+  whole = problem.edges.sum(edge => edge.cost)
+  Case { shape: "pinned ring", problem, outcome: :totals(whole - (size - 1), whole - (size - 2)) }
 }
 
 fn sparse(size: Size) -> Case {
@@ -98,7 +91,7 @@ fn complete(size: Size) -> Case {
 
 fn required_ring(size: Size) -> Case {
   required = List.filled_by(size, edge => edge)
-  problem = Problem { node_count: size, edges: ring_edges(size), roots: :free, required }
+  problem = Problem { ..ring(size), required }
   Case { shape: "required ring", problem, outcome: :refused(:clash(:cycle(required.reversed()))) }
 }
 
@@ -106,7 +99,7 @@ fn required_ring(size: Size) -> Case {
 fn broken_ring(size: Size) -> Case {
   half = size / 2
   forbidden = List.filled_by(size - half, at => half + at)
-  problem = Problem { node_count: size, edges: ring_edges(size), roots: :fixed(0), forbidden }
+  problem = Problem { ..ring(size), roots: :fixed(0), forbidden }
   Case { shape: "broken ring", problem, outcome: :refused(:unreachable(forbidden[1..])) }
 }
 
@@ -149,39 +142,29 @@ fn is_right(case: Case, outcome: Outcome) -> Bool {
 fn time_to_sort(count: Size) -> Duration {
   var rng = random.new(3), numbers = List<Int>()
   for _ in 0..count { numbers.push(rng.below(1 << 60)) }
-  start = Clock.monotonic()
-  numbers.sort_with((a, b) => a < b)
-  took = Clock.monotonic() - start
+  (_, took) = timed(() => numbers.sort_with((a, b) => a < b))
   if not numbers.is_sorted() { panic("the numbers were sorted") }
   took
 }
 
-// A busy machine can slow any one call down, so a case only fails if it's slow three times running.
 fn run(case: Case) {
   Case { shape, problem, .. } = case
   items = problem.node_count + problem.edges.size
-  for _ in 0..3 {
-    limit = time_to_sort(items) * numbers_sorted_per_item
-    limits = tasks.Limits { cpu: :total(limit * 10), memory: items * bytes_per_item }
-    start = Clock.monotonic()
-    outcome = tasks.isolated(limits, () => outcome_of(problem))
-    took = Clock.monotonic() - start
-    size = "{problem.node_count} nodes and {problem.edges.size} edges"
-    Console.print("{shape}: {size} in {took}, of {limit} allowed")
-    if not is_right(case, outcome) { fail Fault.wrong_outcome(shape) }
-    if took <= limit { return }
-  }
-
-  fail Fault.too_slow(shape)
+  _ = run_within_limits(
+    "{shape}, {problem.node_count} nodes and {problem.edges.size} edges",
+    time_limit: () => time_to_sort(items) * numbers_sorted_per_item,
+    work: () => outcome_of(problem),
+    is_right: outcome => is_right(case, outcome),
+    memory: items * bytes_per_item,
+  )
 }
 
 fn main() {
-  scale = Env.args().first().map(arg => arg.to_int() else panic("the scale is a number")) else 1
-  size = 100_000 * scale
+  size = 100_000 * scale()
   run(nested(size))
   run(snowball(size))
   run(comb(size))
-  run(ring(size))
+  run(pinned_ring(size))
   run(sparse(size))
   run(complete(2 * size.isqrt()))
   run(required_ring(size))

@@ -3,7 +3,8 @@
 // argument multiplies their sizes.
 
 import arborescence { Difference, Edge, Problem, Ranking, best_two, rank }
-import tasks
+import ./support/graphs { ring, sentence, totals_of }
+import ./support/timing { Fault, run_within_limits, scale, timed }
 
 // Each tree may take as long as this many calls of `best_two`. It needs about two.
 const calls_per_tree = 8
@@ -22,23 +23,11 @@ data Case {
   next_total: i128?,
 }
 
-type Fault = wrong_totals(Text) | wrong_order(Text) | too_slow(Text)
-
-// Each of 40 nodes has 50 edges to each other, which cost more the further apart they are.
+// Only one edge in fifty can be in a listed tree.
 fn labeled() -> Case {
-  var edges = List<Edge>()
-  for from in 0..40 {
-    for to in 0..40 {
-      if from == to { continue }
-      for label in 0..50 {
-        edges.push(Edge { from, to, cost: 100 * (from - to).abs() + label })
-      }
-    }
-  }
-
   Case {
     shape: "labeled links",
-    problem: Problem { node_count: 40, edges, roots: :fixed(0) },
+    problem: sentence(words: 40, labels: 50),
     margin: 100,
     differ_by: :parents,
     totals: List.filled_by(77, at => if at == 0 { 3900 } else { 4000 }),
@@ -72,13 +61,13 @@ fn long_wait(size: Size) -> Case {
   }
 }
 
-// One loop through every node, where each tree leaves out a different edge.
-fn ring(size: Size) -> Case {
-  edges = List.filled_by(size, node => Edge { from: node, to: (node + 1) % size, cost: node })
-  best = edges.sum(edge => edge.cost) - (size - 1)
+// Each tree leaves out a different edge.
+fn long_ring(size: Size) -> Case {
+  problem = ring(size)
+  best = problem.edges.sum(edge => edge.cost) - (size - 1)
   Case {
-    shape: "one ring",
-    problem: Problem { node_count: size, edges, roots: :free },
+    shape: "long ring",
+    problem,
     margin: 9,
     differ_by: :parents,
     totals: List.filled_by(10, at => best + at),
@@ -87,41 +76,32 @@ fn ring(size: Size) -> Case {
 }
 
 fn time_of_best_two(problem: Problem, calls: Size) -> Duration {
-  start = Clock.monotonic()
-  for _ in 0..calls {
-    if best_two(problem).runner_up is none { panic("each case has two trees") }
-  }
+  (_, took) = timed(() => {
+    for _ in 0..calls {
+      if best_two(problem).runner_up is none { panic("each case has two trees") }
+    }
+  })
 
-  Clock.monotonic() - start
+  took
 }
 
-// A busy machine can slow any one call down, so a case only fails if it's slow three times running.
 fn run(case: Case) -> Ranking {
   Case { shape, problem, count, margin, differ_by, totals, next_total } = case
   items = problem.node_count + problem.edges.size + totals.size * (1 + problem.node_count)
-  for _ in 0..3 {
-    limit = time_of_best_two(problem, totals.size) * calls_per_tree
-    limits = tasks.Limits { cpu: :total(limit * 10), memory: items * bytes_per_item }
-    start = Clock.monotonic()
-    ranking = tasks.isolated(limits, () => rank(problem, count, margin, differ_by))
-    took = Clock.monotonic() - start
-    Console.print("{shape}: {ranking.trees.size} trees in {took}, of {limit} allowed")
-    if ranking.trees.map(tree => tree.total) != totals or ranking.next_total != next_total {
-      fail Fault.wrong_totals(shape)
-    }
-
-    if took <= limit { return ranking }
-  }
-
-  fail Fault.too_slow(shape)
+  run_within_limits(
+    "{shape}, {totals.size} trees",
+    time_limit: () => time_of_best_two(problem, totals.size) * calls_per_tree,
+    work: () => rank(problem, count, margin, differ_by),
+    is_right: ranking => totals_of(ranking) == (totals, next_total),
+    memory: items * bytes_per_item,
+  )
 }
 
 fn main() {
-  scale = Env.args().first().map(arg => arg.to_int() else panic("the scale is a number")) else 1
   near = labeled()
   fifty = Case { ..near, count: 50, margin: none, totals: near.totals[..50], next_total: 4000 }
   if run(near).trees[..50] != run(fifty).trees { fail Fault.wrong_order(near.shape) }
-  _ = run(all_tied(10_000 * scale))
-  _ = run(long_wait(3_000 * scale))
-  _ = run(ring(100_000 * scale))
+  _ = run(all_tied(10_000 * scale()))
+  _ = run(long_wait(3_000 * scale()))
+  _ = run(long_ring(100_000 * scale()))
 }
