@@ -214,7 +214,7 @@ cheaper rests on this check, and the check is proved to pass every time (solver/
 - That a program which imports the package can rely on these proofs, even if it says
   `must not panic` or `must terminate`. test/importer.sh proves the first example above in a new
   project, and callers of `cheapest` and `best_two` that pass on any problem.
-  slow/importer_ranking.sh does the same for `rank`, and has `stet add` check the package's own
+  slow/importer.sh does the same for `rank`, and has `stet add` check the package's own
   `must not panic`. That can take over a minute, so `stet test --scripts` leaves it out. Run it by
   hand from this folder after changing a claim.
 - That publishing finds no problem, that both examples above can be released from what it writes,

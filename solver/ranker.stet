@@ -135,7 +135,7 @@ fn Ranker.pop(edit self) -> Tree {
 
 fn add(edit regions: Heap<Region>, take share: Region?) {
   // As a `proved require`, this would keep importers from relying on the claims
-  // (slow/importer_ranking.sh).
+  // (slow/importer.sh).
   claim if is_heap((old regions).items(), is_cheaper) { is_heap(regions.items(), is_cheaper) }
   claim every region in regions.items() {
     identical(old share, some(region))
