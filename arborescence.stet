@@ -12,7 +12,7 @@ import ./solver/choices {
   Choices, arcs_as_tree, order_is_kept, roots_hang_from_top, sealed_nodes_never_end, tree_as_arcs,
 }
 import ./solver/contraction { root_groups_are_right }
-import ./solver/parallels { Thinned, as_listed, ranking_carries_over, renumber, thins_alike }
+import ./solver/parallels { Thinned, ranking_carries_over, renumber, renumbered, thins_alike }
 import ./solver/ranker { Ranker, are_alike, stay_alike }
 import ./solver/solution { Solution, best_is_cheapest }
 
@@ -178,9 +178,19 @@ pub fn rank(
 
   claim if succeeds and count > 0 { result.trees.size > 0 and problem.is_best(result.trees[0]) }
 
-  // The limits have no say in which tree comes where.
-  claim if succeeds and problem.ranker(differ_by) returns (start, numbering) {
-    every at, tree in result.trees { as_listed(start.after(at)?.next(), numbering) == tree }
+  // The order is that of a ranker, which isn't given the limits, so they have no say in it.
+  claim if succeeds and cheapest(problem) returns best {
+    match differ_by {
+      :edges => if Ranker.new(problem, best) returns start {
+        every at, tree in result.trees { start.tree_at(at) == tree }
+      }
+      :parents => if Thinned.of(problem, best) returns thinned
+          and Ranker.new(thinned.problem, thinned.best) returns start {
+        every at, tree in result.trees {
+          start.tree_at(at) is some(found) and renumbered(found, thinned.originals) == tree
+        }
+      }
+    }
   }
 
   claim never panics
@@ -190,25 +200,15 @@ pub fn rank(
   if count < 0 { fail Invalid.negative_count(count) }
   if margin is some(most) and most < 0 { fail Invalid.negative_margin(most) }
 
-  (ranker, numbering) = problem.ranker(differ_by)
-  spec ranked = ranker.problem
-  found = ranker.list(count, margin)
-  originals = numbering else return found
-  ranking = renumber(found, originals)
-  proof ranking_carries_over(ranked, originals, problem, found, ranking)
+  best = cheapest(problem)
+  if differ_by is :edges { return Ranker.new(problem, best).list(count, margin) }
+
+  thinned = Thinned.of(problem, best)
+  spec intact = thinned  // The ranker takes its problem, which the proof below still has to name.
+  found = Ranker.new(thinned.problem, thinned.best).list(count, margin)
+  ranking = renumber(found, thinned.originals)
+  proof ranking_carries_over(intact, problem, found, ranking)
   ranking
-}
-
-// Fails as `cheapest` does. By parents the ranker has its own edge numbers, so it comes with this
-// problem's number for each of its edges.
-fn Problem.ranker(self, differ_by: Difference) -> (Ranker, List<Int>?) {
-  // Each listed tree pays for solving the ranker's problem again, so labels mustn't add to it.
-  claim if succeeds and differ_by is :parents { result.0.problem.is_free_of_labels() }
-
-  best = cheapest(self)
-  if differ_by is :edges { return (Ranker.new(self, best), none) }
-  thinned = Thinned.of(self, best)
-  (Ranker.new(thinned.problem, thinned.best), thinned.originals)
 }
 
 fn Problem.solve(self) -> Solution {

@@ -32,13 +32,17 @@ pub proof fn idle_ceiling_changes_no_ranking(
   }
 
   trees_are_alike(plain, capped)
-  rankers_are_alike(plain, capped, differ_by)
+  idle_ceiling_changes_no_tree(plain, capped)
   if rank(plain, count, margin, differ_by) returns a
       and rank(capped, count, margin, differ_by) returns b
-      and plain.ranker(differ_by) returns (a_start, _)
-      and capped.ranker(differ_by) returns (b_start, _) {
+      and cheapest(plain) returns best {
     prove every at in 0..min(a.trees.size, b.trees.size) { a.trees[at] == b.trees[at] } by {
-      stay_alike(a_start, b_start, at)
+      if differ_by is :edges {
+        orders_are_alike(plain, capped, best, at)
+      } else if Thinned.of(plain, best) returns thin_a and Thinned.of(capped, best) returns thin_b {
+        thins_alike(plain, capped, best)
+        orders_are_alike(thin_a.problem, thin_b.problem, thin_a.best, at)
+      }
     }
 
     ranking_is_alike(plain, capped, b, differ_by)
@@ -66,14 +70,16 @@ proof fn arcs_are_alike(plain: Problem, capped: Problem, a: Choices, b: Choices)
   claim identical(a, b)
 }
 
-proof fn rankers_are_alike(plain: Problem, capped: Problem, differ_by: Difference) {
-  require capped.adds_idle_ceiling_to(plain)
-  claim if plain.ranker(differ_by) returns a and capped.ranker(differ_by) returns b {
-    are_alike(a.0, b.0) and a.1 == b.1
+proof fn orders_are_alike(plain: Problem, capped: Problem, best: Tree, at: Int) {
+  require capped.adds_idle_ceiling_to(plain), plain.is_valid(), capped.is_valid()
+  require plain.is_best(best), capped.is_best(best)
+  claim if Ranker.new(plain, best) returns a and Ranker.new(capped, best) returns b {
+    if a.tree_at(at) is some(in_a) and b.tree_at(at) is some(in_b) { in_a == in_b }
   }
 
-  idle_ceiling_changes_no_tree(plain, capped)
-  if cheapest(plain) returns best { thins_alike(plain, capped, best) }
+  if Ranker.new(plain, best) returns a and Ranker.new(capped, best) returns b {
+    stay_alike(a, b, at)
+  }
 }
 
 proof fn ranking_is_alike(

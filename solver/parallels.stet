@@ -16,70 +16,75 @@ pub data Thinned {
 // which include the required ones. The ceiling stays, for a link whose cheapest edge is over it.
 pub fn Thinned.of(whole: Problem, best: Tree) -> Thinned {
   proved require whole.is_valid(), whole.is_best(best)
+
+  // Each listed tree pays for solving this problem again, so labels mustn't add to it.
   claim result.problem.is_valid() and result.problem.is_free_of_labels()
-  claim result.problem.is_best(result.best) and is_renumbered(result.best, result.originals, best)
+  claim result.problem.is_best(result.best) and renumbered(result.best, result.originals) == best
   claim result.originals.size == result.problem.edges.size
   claim picks_one_of_each(result.problem, result.originals, whole)
   claim Links.of(whole, best.edges) returns _
-    and is_thinned(result, whole, best, Links.of(whole, best.edges))
+    and result.originals == Links.of(whole, best.edges).originals
+    and is_thinned(result, whole, best, Links.of(whole, best.edges).places)
   claim never panics
   claim terminates
 
-  links = Links.of(whole, best.edges)
+  Links { originals, places } = Links.of(whole, best.edges)
   problem = Problem {
     node_count: whole.node_count,
-    edges: links.kept.map(edge => whole.edges[edge]),
+    edges: originals.map(edge => whole.edges[edge]),
     roots: whole.roots,
-    required: whole.required.map(edge => links.place_of(whole, edge)),
+    required: whole.required.map(edge => place_of(places, whole, edge)),
     ceiling: whole.ceiling,
   }
 
-  edges = best.edges.map(incoming => incoming.map(edge => links.place_of(whole, edge)))
-  spec chosen = links
-  thinned = Thinned { problem, best: Tree { ..best, edges }, originals: links.kept }
-  proof thinning_is_sound(thinned, whole, best, chosen)
+  edges = best.edges.map(incoming => incoming.map(edge => place_of(places, whole, edge)))
+  thinned = Thinned { problem, best: Tree { ..best, edges }, originals }
+  proof thinning_is_sound(thinned, whole, best, places)
   thinned
 }
 
+// For the two ends of each link, the number of its edge in the thinned problem.
+type Places = Map<(Int, Int), Int>
+
 // The pairs of a parent and a child that have an edge that isn't forbidden.
 data Links {
-  kept: List<Int>,               // The edge to keep for each.
-  places: Map<(Int, Int), Int>,  // Where each is in that list.
+  originals: List<Int>,  // The edge to keep for each.
+  places: Places,
 }
 
 fn Links.of(problem: Problem, best: [Int?]) -> Links {
   proved require problem.is_valid(), best.size == problem.node_count
-  claim keeps_cheapest(problem, best, result.kept, result.places, problem.edges.size)
+  claim keeps_cheapest(problem, best, result.originals, result.places, problem.edges.size)
   claim never panics
   claim terminates
 
   forbidden = Set.of(problem.forbidden)
-  var kept = List<Int>(), places = Map<(Int, Int), Int>()
+  var originals = List<Int>(), places = Places()
   for index, edge in problem.edges {
-    invariant keeps_cheapest(problem, best, kept, places, index)
+    invariant keeps_cheapest(problem, best, originals, places, index)
 
     if forbidden.has(index) { continue }
     ends = (edge.from, edge.to)
     if places.get(ends) is some(place) {
-      is_cheaper = edge.cost < problem.edges[kept[place]].cost
-      if best[edge.to] == index or (is_cheaper and best[edge.to] != kept[place]) {
-        kept[place] = index
+      is_cheaper = edge.cost < problem.edges[originals[place]].cost
+      if best[edge.to] == index or (is_cheaper and best[edge.to] != originals[place]) {
+        originals[place] = index
       }
     } else {
-      places[ends] = kept.size
-      kept.push(index)
+      places[ends] = originals.size
+      originals.push(index)
     }
   }
 
-  Links { kept, places }
+  Links { originals, places }
 }
 
-fn Links.place_of(self, problem: Problem, index: Int) -> Int {
-  proved require 0 <= index < problem.edges.size, @places.has(ends_of(problem, index))
+fn place_of(places: Places, problem: Problem, index: Int) -> Int {
+  proved require 0 <= index < problem.edges.size, places.has(ends_of(problem, index))
   claim never panics
 
   edge = problem.edges[index]
-  @places.get((edge.from, edge.to)) else panic("an edge that isn't forbidden is on a link")
+  places.get((edge.from, edge.to)) else panic("an edge that isn't forbidden is on a link")
 }
 
 // Gives a thinned problem's trees the whole problem's edge numbers.
@@ -91,7 +96,7 @@ pub fn renumber(ranking: Ranking, originals: [Int]) -> Ranking {
   }
 
   claim result.next_total == ranking.next_total and result.trees.size == ranking.trees.size
-  claim every at, tree in ranking.trees { is_renumbered(tree, originals, result.trees[at]) }
+  claim every at, tree in ranking.trees { result.trees[at] == renumbered(tree, originals) }
   claim never panics
   claim terminates
 
@@ -103,20 +108,11 @@ pub fn renumber(ranking: Ranking, originals: [Int]) -> Ranking {
   Ranking { trees, next_total: ranking.next_total }
 }
 
-// A ranker's next tree as the caller gets it. There's no numbering if the problem wasn't thinned.
-pub spec fn as_listed(next: Tree?, numbering: List<Int>?) -> Tree? {
-  originals = numbering else return next
-  found = try next
-  Tree { ..found, edges: renumbered(found.edges, originals) }
+// A thinned problem's tree, with the whole problem's edge numbers.
+pub spec fn renumbered(tree: Tree, originals: [Int]) -> Tree {
+  Tree { ..tree, edges: original_edges(tree.edges, originals) }
 }
 
-// Whether `tree` is `found` with the whole problem's edge numbers.
-spec fn is_renumbered(found: Tree, originals: [Int], tree: Tree) -> Bool {
-  tree.edges == renumbered(found.edges, originals)
-    and tree.parents == found.parents
-    and tree.total == found.total
-}
-
-spec fn renumbered(edges: [Int?], originals: [Int]) -> [Int?] {
+spec fn original_edges(edges: [Int?], originals: [Int]) -> [Int?] {
   edges.map(incoming => if incoming is some(edge) { originals.get(edge) } else { none })
 }

@@ -36,7 +36,7 @@ pub fn Ranker.list(take self, count: Int, margin: i128?) -> Ranking {
 
   proved require @is_new(), are_valid_limits(count, margin)
   claim problem.is_ranking(result, :edges) and result.stops_at(count, margin)
-  claim every at, tree in result.trees { start.after(at)?.next() == tree }
+  claim every at, tree in result.trees { start.tree_at(at) == tree }
   claim if count > 0 { result.trees.first() == start.next() }
   claim if result.trees.size > 1 and best_two(problem) returns two and start.next() == two.best {
     two.runner_up == result.trees[1]
@@ -51,7 +51,7 @@ pub fn Ranker.list(take self, count: Int, margin: i128?) -> Ranking {
   while trees.size < count and @next_total() is some(total) {
     invariant @problem == problem and trees.size <= count
     invariant identical(start.after(trees.size), some(self))
-    invariant every at, tree in trees { start.after(at)?.next() == tree }
+    invariant every at, tree in trees { start.tree_at(at) == tree }
     invariant if trees.size > 0 and best_two(problem) returns two and start.next() == two.best {
       (trees.get(1) else @next()) == two.runner_up
     }
@@ -157,6 +157,9 @@ spec fn Ranker.has(self, edges: [Int?]) -> Bool {
 
 // The tree that's handed out next.
 pub spec fn Ranker.next(self) -> Tree? { @regions.items().first()?.cheapest }
+
+// The tree that's handed out after so many others.
+pub spec fn Ranker.tree_at(self, at: Int) -> Tree? { @after(at)?.next() }
 
 // What the ranker becomes after so many pops, or none if it runs out first.
 pub spec fn Ranker.after(self, pops: Int) -> Ranker? {

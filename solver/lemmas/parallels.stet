@@ -1,26 +1,26 @@
 part of parallels
 
-// Whether `kept` has a permitted edge for the ends of each of the first `count` that's permitted.
+// Whether `originals` has an edge for the link of each of the first `count` that isn't forbidden.
 // It's the best tree's edge, or else the cheapest.
 spec fn keeps_cheapest(
   problem: Problem,
   best: [Int?],
-  kept: [Int],
-  places: Map<(Int, Int), Int>,
+  originals: [Int],
+  places: Places,
   count: Int,
 ) -> Bool {
-  (every place, edge in kept {
+  (every place, edge in originals {
     0 <= edge < count
       and not problem.forbidden.has(edge)
       and places.get(ends_of(problem, edge)) == place
   })
     and (every ends, place in places {
-      0 <= place < kept.size and ends == ends_of(problem, kept[place])
+      0 <= place < originals.size and ends == ends_of(problem, originals[place])
     })
     and every edge in 0..count {
       problem.forbidden.has(edge)
         or (places.get(ends_of(problem, edge)) is some(place)
-          and may_replace(problem, best, kept.get(place) else -1, edge))
+          and may_replace(problem, best, originals.get(place) else -1, edge))
     }
 }
 
@@ -28,39 +28,39 @@ spec fn ends_of(problem: Problem, edge: Int) -> (Int, Int) {
   (problem.source(edge), problem.target(edge))
 }
 
-spec fn may_replace(problem: Problem, best: [Int?], kept: Int, edge: Int) -> Bool {
+spec fn may_replace(problem: Problem, best: [Int?], original: Int, edge: Int) -> Bool {
   incoming = best.get(problem.target(edge)) else none
-  incoming == kept or (incoming != edge and cost_of(problem, kept) <= cost_of(problem, edge))
+  incoming == original
+    or (incoming != edge and cost_of(problem, original) <= cost_of(problem, edge))
 }
 
 spec fn cost_of(problem: Problem, edge: Int) -> Int { problem.edges.get(edge)?.cost else 0 }
 
 // Whether `thinned` is the whole problem and its best tree, with just the kept edges left.
-spec fn is_thinned(thinned: Thinned, whole: Problem, best: Tree, links: Links) -> Bool {
+spec fn is_thinned(thinned: Thinned, whole: Problem, best: Tree, places: Places) -> Bool {
   problem = thinned.problem
   whole.is_valid()
     and whole.is_best(best)
-    and keeps_cheapest(whole, best.edges, links.kept, links.places, whole.edges.size)
-    and thinned.originals == links.kept
+    and keeps_cheapest(whole, best.edges, thinned.originals, places, whole.edges.size)
     and problem.node_count == whole.node_count
-    and problem.edges.size == links.kept.size
-    and (every place, edge in links.kept { problem.edges[place] == whole.edges[edge] })
+    and problem.edges.size == thinned.originals.size
+    and (every place, edge in thinned.originals { problem.edges[place] == whole.edges[edge] })
     and problem.roots == whole.roots
     and problem.required.size == whole.required.size
     and (every at, edge in whole.required {
-      links.places.get(ends_of(whole, edge)) == problem.required[at]
+      places.get(ends_of(whole, edge)) == problem.required[at]
     })
     and problem.forbidden.is_empty()
     and problem.ceiling == whole.ceiling
-    and thinned.best.edges == stand_in(whole, links, best.edges)
+    and thinned.best.edges == stand_in(whole, places, best.edges)
     and thinned.best.parents == best.parents
     and thinned.best.total == best.total
 }
 
 // The thinned problem's tree that has the same parents.
-spec fn stand_in(whole: Problem, links: Links, edges: [Int?]) -> [Int?] {
+spec fn stand_in(whole: Problem, places: Places, edges: [Int?]) -> [Int?] {
   edges.map(incoming => if incoming is some(edge) {
-    links.places.get(ends_of(whole, edge))
+    places.get(ends_of(whole, edge))
   } else {
     none
   })
@@ -71,7 +71,7 @@ spec fn stand_in(whole: Problem, links: Links, edges: [Int?]) -> [Int?] {
 spec fn picks_one_of_each(thinned: Problem, originals: [Int], whole: Problem) -> Bool {
   (every edges: [Int?] {
     if thinned.permits(edges) {
-      is_same_tree(thinned, edges, whole, renumbered(edges, originals))
+      is_same_tree(thinned, edges, whole, original_edges(edges, originals))
     }
   })
     and (every rival: [Int?] {
@@ -104,51 +104,53 @@ spec fn share_parents(a: Problem, in_a: [Int?], b: Problem, in_b: [Int?]) -> Boo
     and every node in 0..in_a.size { a.parent(in_a[node]) == b.parent(in_b[node]) }
 }
 
-proof fn thinning_is_sound(thinned: Thinned, whole: Problem, best: Tree, links: Links) {
+proof fn thinning_is_sound(thinned: Thinned, whole: Problem, best: Tree, places: Places) {
   spec problem = thinned.problem
 
-  require is_thinned(thinned, whole, best, links)
+  require is_thinned(thinned, whole, best, places)
 
   claim problem.is_valid() and problem.is_free_of_labels()
-  claim picks_one_of_each(problem, links.kept, whole)
-  claim problem.is_best(thinned.best) and is_renumbered(thinned.best, links.kept, best)
+  claim picks_one_of_each(problem, thinned.originals, whole)
+  claim problem.is_best(thinned.best) and renumbered(thinned.best, thinned.originals) == best
 
   prove every edges: [Int?] {
     if problem.permits(edges) {
-      is_same_tree(problem, edges, whole, renumbered(edges, links.kept))
+      is_same_tree(problem, edges, whole, original_edges(edges, thinned.originals))
     }
   } by {
-    tree_carries_over(thinned, whole, best, links, edges)
+    tree_carries_over(thinned, whole, best, places, edges)
   }
 
   prove every rival: [Int?] {
     if whole.permits(rival) {
-      stands_in(problem, stand_in(whole, links, rival), whole, rival)
+      stands_in(problem, stand_in(whole, places, rival), whole, rival)
     }
   } by {
-    every_tree_has_a_stand_in(thinned, whole, best, links, rival)
+    every_tree_has_a_stand_in(thinned, whole, best, places, rival)
   }
 
-  prove renumbered(thinned.best.edges, links.kept) == best.edges
+  prove original_edges(thinned.best.edges, thinned.originals) == best.edges
 }
 
-proof fn required_edges_are_kept(thinned: Thinned, whole: Problem, best: Tree, links: Links) {
-  require is_thinned(thinned, whole, best, links)
-  claim every at, place in thinned.problem.required { links.kept.get(place) == whole.required[at] }
+proof fn required_edges_are_kept(thinned: Thinned, whole: Problem, best: Tree, places: Places) {
+  require is_thinned(thinned, whole, best, places)
+  claim every at, place in thinned.problem.required {
+    thinned.originals.get(place) == whole.required[at]
+  }
 }
 
 proof fn tree_carries_over(
   thinned: Thinned,
   whole: Problem,
   best: Tree,
-  links: Links,
+  places: Places,
   edges: [Int?],
 ) {
-  require is_thinned(thinned, whole, best, links), thinned.problem.permits(edges)
-  claim is_same_tree(thinned.problem, edges, whole, renumbered(edges, links.kept))
+  require is_thinned(thinned, whole, best, places), thinned.problem.permits(edges)
+  claim is_same_tree(thinned.problem, edges, whole, original_edges(edges, thinned.originals))
 
-  tree = renumbered(edges, links.kept)
-  required_edges_are_kept(thinned, whole, best, links)
+  tree = original_edges(edges, thinned.originals)
+  required_edges_are_kept(thinned, whole, best, places)
   parents_make_the_tree(thinned.problem, whole, edges, tree)
   prove every node in range_list(0, whole.node_count) {
     thinned.problem.cost_at(edges, node) == whole.cost_at(tree, node)
@@ -159,20 +161,20 @@ proof fn every_tree_has_a_stand_in(
   thinned: Thinned,
   whole: Problem,
   best: Tree,
-  links: Links,
+  places: Places,
   rival: [Int?],
 ) {
-  require is_thinned(thinned, whole, best, links), whole.permits(rival)
-  claim stands_in(thinned.problem, stand_in(whole, links, rival), whole, rival)
+  require is_thinned(thinned, whole, best, places), whole.permits(rival)
+  claim stands_in(thinned.problem, stand_in(whole, places, rival), whole, rival)
 
-  edges = stand_in(whole, links, rival)
+  edges = stand_in(whole, places, rival)
   parents_make_the_tree(whole, thinned.problem, rival, edges)
   nodes = range_list(0, whole.node_count)
   prove every node in nodes {
     thinned.problem.cost_at(edges, node) <= whole.cost_at(rival, node)
   } by {
     if edges[node] is some(place)
-        and best.edges[node] == links.kept[place]
+        and best.edges[node] == thinned.originals[place]
         and rival[node] is some(edge) {
       best_edge_is_cheapest(whole, best, rival, node, edge)
     }
@@ -228,20 +230,23 @@ proof fn parents_make_the_walk(
 }
 
 pub proof fn ranking_carries_over(
-  thinned: Problem,
-  originals: [Int],
+  thinned: Thinned,
   whole: Problem,
   found: Ranking,
   ranking: Ranking,
 ) {
-  require picks_one_of_each(thinned, originals, whole), thinned.is_ranking(found, :edges)
+  spec problem = thinned.problem
+  spec originals = thinned.originals
+
+  require picks_one_of_each(problem, originals, whole), problem.is_ranking(found, :edges)
   require ranking.next_total == found.next_total, ranking.trees.size == found.trees.size
-  require every at, tree in found.trees { is_renumbered(tree, originals, ranking.trees[at]) }
+  require every at, tree in found.trees { ranking.trees[at] == renumbered(tree, originals) }
+
   claim whole.is_ranking(ranking, :parents)
 
   trees = ranking.trees
   prove every at, tree in trees {
-    is_same_tree(thinned, found.trees[at].edges, whole, tree.edges)
+    is_same_tree(problem, found.trees[at].edges, whole, tree.edges)
   }
 
   prove every tree in trees { whole.accepts(tree) }
@@ -250,22 +255,22 @@ pub proof fn ranking_carries_over(
   prove every at, tree in trees {
     every rival: [Int?] {
       every edges: [Int?] {
-        if stands_in(thinned, edges, whole, rival) {
+        if stands_in(problem, edges, whole, rival) {
           whole.have_same_parents(tree.edges, rival) == (edges == found.trees[at].edges)
         }
       }
     }
   } by {
-    prove if stands_in(thinned, edges, whole, rival)
+    prove if stands_in(problem, edges, whole, rival)
         and whole.have_same_parents(tree.edges, rival) {
-      thinned.have_same_parents(edges, found.trees[at].edges)
+      problem.have_same_parents(edges, found.trees[at].edges)
     }
   }
 
   prove every edges: [Int?] {
-    if thinned.is_unlisted(edges, found.trees, :edges) {
-      whole.is_unlisted(renumbered(edges, originals), trees, :parents)
-        and whole.total(renumbered(edges, originals)) == thinned.total(edges)
+    if problem.is_unlisted(edges, found.trees, :edges) {
+      whole.is_unlisted(original_edges(edges, originals), trees, :parents)
+        and whole.total(original_edges(edges, originals)) == problem.total(edges)
     }
   }
 
