@@ -12,7 +12,7 @@ import ./solver/choices {
   Choices, arcs_as_tree, order_is_kept, roots_hang_from_top, sealed_nodes_never_end, tree_as_arcs,
 }
 import ./solver/contraction { root_groups_are_right }
-import ./solver/parallels { Thinned, ranking_carries_over, renumber, renumbered, thins_alike }
+import ./solver/parallels { Thinned, ranking_carries_over, renumber, renumbered }
 import ./solver/ranker { Ranker, are_alike, stay_alike }
 import ./solver/solution { Solution, best_is_cheapest }
 

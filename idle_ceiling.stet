@@ -1,11 +1,44 @@
-// Shows that a ceiling that no edge exceeds changes no tree, even in a tie, since it leaves the
-// solver the very same arcs. This file is only here for its proofs.
+// Shows that an idle ceiling, which is one that no edge exceeds, changes no answer, even in a tie.
+// It's only here for its proofs. Throughout, `capped` is the problem `plain` with such a ceiling.
 //
-// Each claim supposes that both its calls return, or it couldn't be proved for every importer.
-// proved.stet adds that the calls are refused alike.
+// 1. The two problems have the same trees, and give the solver the very same arcs.
+// 2. So `cheapest` and `best_two` give the same trees.
+// 3. So a region splits the same way, since that only asks `best_two` about narrower problems
+//    (solver/lemmas/idle_ceiling/region.stet).
+// 4. So two rankers hand out the same trees in the same order
+//    (solver/lemmas/idle_ceiling/ranker.stet).
+// 5. By parents, both problems are thinned to the same edges, so step 4 applies to what's left.
+// 6. Rankings in the same order stop at the same place, so `rank` gives the same answer.
+// 7. So each call refuses both problems or neither (`idle_ceiling_changes_no_outcome`, in
+//    proved.stet).
+//
+// Steps 3 and 4 lie with their modules, whose private names they use. Step 7 can't be proved for
+// every importer, so it's among the package's own claims, and those here suppose that calls return.
 
 part of arborescence
 
+// Step 1.
+proof fn trees_are_alike(plain: Problem, capped: Problem) {
+  require capped.adds_idle_ceiling_to(plain)
+  claim every edges: [Int?] { capped.permits(edges) == plain.permits(edges) }
+  claim every edges: [Int?] { capped.total(edges) == plain.total(edges) }
+}
+
+proof fn arcs_are_alike(plain: Problem, capped: Problem, a: Choices, b: Choices) {
+  require capped.adds_idle_ceiling_to(plain), a.restate(plain), b.restate(capped)
+  claim identical(a, b)
+}
+
+proof fn solutions_are_alike(plain: Problem, capped: Problem) {
+  require capped.adds_idle_ceiling_to(plain)
+  claim if plain.solve() returns a and capped.solve() returns b { identical(a, b) }
+
+  if plain.solve() returns a and capped.solve() returns b {
+    arcs_are_alike(plain, capped, a.choices, b.choices)
+  }
+}
+
+// Step 2, which importers can cite.
 pub proof fn idle_ceiling_changes_no_tree(plain: Problem, capped: Problem) {
   require capped.adds_idle_ceiling_to(plain)
   claim plain.is_valid() == capped.is_valid() and plain.has_tree() == capped.has_tree()
@@ -17,6 +50,29 @@ pub proof fn idle_ceiling_changes_no_tree(plain: Problem, capped: Problem) {
   trees_are_alike(plain, capped)
 }
 
+// Step 4, for the rankers that `rank` starts with.
+proof fn orders_are_alike(plain: Problem, capped: Problem, best: Tree, at: Int) {
+  require capped.adds_idle_ceiling_to(plain), plain.is_valid(), capped.is_valid()
+  require plain.is_best(best), capped.is_best(best)
+  claim if Ranker.new(plain, best) returns a and Ranker.new(capped, best) returns b {
+    if a.tree_at(at) is some(in_a) and b.tree_at(at) is some(in_b) { in_a == in_b }
+  }
+
+  if Ranker.new(plain, best) returns a and Ranker.new(capped, best) returns b {
+    stay_alike(a, b, at)
+  }
+}
+
+// Step 5.
+proof fn thins_alike(plain: Problem, capped: Problem, best: Tree) {
+  require capped.adds_idle_ceiling_to(plain), plain.is_valid()
+  require plain.is_best(best), capped.is_best(best)
+  claim if Thinned.of(plain, best) returns a and Thinned.of(capped, best) returns b {
+    b.problem.adds_idle_ceiling_to(a.problem) and a.best == b.best and a.originals == b.originals
+  }
+}
+
+// Step 6, which importers can cite.
 pub proof fn idle_ceiling_changes_no_ranking(
   plain: Problem,
   capped: Problem,
@@ -47,38 +103,6 @@ pub proof fn idle_ceiling_changes_no_ranking(
 
     ranking_is_alike(plain, capped, b, differ_by)
     order_fixes_the_ranking(plain, a, b, count, margin, differ_by)
-  }
-}
-
-proof fn trees_are_alike(plain: Problem, capped: Problem) {
-  require capped.adds_idle_ceiling_to(plain)
-  claim every edges: [Int?] { capped.permits(edges) == plain.permits(edges) }
-  claim every edges: [Int?] { capped.total(edges) == plain.total(edges) }
-}
-
-proof fn solutions_are_alike(plain: Problem, capped: Problem) {
-  require capped.adds_idle_ceiling_to(plain)
-  claim if plain.solve() returns a and capped.solve() returns b { identical(a, b) }
-
-  if plain.solve() returns a and capped.solve() returns b {
-    arcs_are_alike(plain, capped, a.choices, b.choices)
-  }
-}
-
-proof fn arcs_are_alike(plain: Problem, capped: Problem, a: Choices, b: Choices) {
-  require capped.adds_idle_ceiling_to(plain), a.restate(plain), b.restate(capped)
-  claim identical(a, b)
-}
-
-proof fn orders_are_alike(plain: Problem, capped: Problem, best: Tree, at: Int) {
-  require capped.adds_idle_ceiling_to(plain), plain.is_valid(), capped.is_valid()
-  require plain.is_best(best), capped.is_best(best)
-  claim if Ranker.new(plain, best) returns a and Ranker.new(capped, best) returns b {
-    if a.tree_at(at) is some(in_a) and b.tree_at(at) is some(in_b) { in_a == in_b }
-  }
-
-  if Ranker.new(plain, best) returns a and Ranker.new(capped, best) returns b {
-    stay_alike(a, b, at)
   }
 }
 

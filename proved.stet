@@ -182,7 +182,7 @@ spec fn keeps_under_ceiling(problem: Problem, tree: Tree) -> Bool {
 }
 
 // With a ceiling that no edge exceeds, each call refuses the same problems and answers the others
-// alike.
+// alike. This is the last step of the argument in idle_ceiling.stet.
 pub proof fn idle_ceiling_changes_no_outcome(
   plain: Problem,
   capped: Problem,

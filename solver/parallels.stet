@@ -22,9 +22,12 @@ pub fn Thinned.of(whole: Problem, best: Tree) -> Thinned {
   claim result.problem.is_best(result.best) and renumbered(result.best, result.originals) == best
   claim result.originals.size == result.problem.edges.size
   claim picks_one_of_each(result.problem, result.originals, whole)
+
+  // Step 5 of idle_ceiling.stet needs this, to know that the ceiling has no say in what's kept.
   claim Links.of(whole, best.edges) returns _
     and result.originals == Links.of(whole, best.edges).originals
     and is_thinned(result, whole, best, Links.of(whole, best.edges).places)
+
   claim never panics
   claim terminates
 

@@ -1,7 +1,7 @@
 // Hands out a problem's trees one at a time, cheapest first. The limits only say when to stop, so
 // they can't change the order of tied trees.
 
-part lemmas/ranker
+part lemmas/idle_ceiling/ranker
 
 import ../arborescence { Problem, Ranking, Tree, are_valid_limits, best_two }
 import ./choices { total_is_bounded }

@@ -1,7 +1,7 @@
 // A region is a share of the trees that a ranking hasn't listed yet. Taking out its cheapest tree
 // leaves two smaller regions, as in Lawler's method, and each costs one call of `best_two`.
 
-part lemmas/region
+part lemmas/idle_ceiling/region
 
 import ../arborescence { Problem, Tree, best_two, idle_ceiling_changes_no_tree }
 
@@ -100,11 +100,13 @@ fn narrow(problem: Problem, decisions: Frozen<Decision>?) -> Problem {
   proved require problem.is_valid(), are_on_edges(problem, decisions)
   claim result.is_valid() and share_graph(problem, result)
   claim if decisions is none { identical(result, problem) }
-  claim result.required == problem.required + decided(decisions, true)
-  claim result.forbidden == problem.forbidden + decided(decisions, false)
   claim every rival: [Int?] {
     result.permits(rival) == (problem.permits(rival) and keeps_to(decisions, rival))
   }
+
+  // Step 3 of idle_ceiling.stet needs these two, to know that the ceiling has no say in the lists.
+  claim result.required == problem.required + decided(decisions, true)
+  claim result.forbidden == problem.forbidden + decided(decisions, false)
 
   claim never panics
   claim terminates
@@ -179,11 +181,4 @@ spec fn count_of(decisions: Frozen<Decision>?) -> Int {
 
   decision = decisions else return 0
   1 + count_of(decision.earlier)
-}
-
-// The edges that are required, or else those that are forbidden, latest first.
-spec fn decided(decisions: Frozen<Decision>?, is_required: Bool) -> [Int] {
-  decision = decisions else return []
-  earlier = decided(decision.earlier, is_required)
-  if decision.is_required == is_required { [decision.edge] + earlier } else { earlier }
 }

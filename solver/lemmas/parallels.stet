@@ -280,11 +280,3 @@ pub proof fn ranking_carries_over(
     }
   }
 }
-
-pub proof fn thins_alike(plain: Problem, capped: Problem, best: Tree) {
-  require capped.adds_idle_ceiling_to(plain), plain.is_valid()
-  require plain.is_best(best), capped.is_best(best)
-  claim if Thinned.of(plain, best) returns a and Thinned.of(capped, best) returns b {
-    b.problem.adds_idle_ceiling_to(a.problem) and a.best == b.best and a.originals == b.originals
-  }
-}

@@ -1,4 +1,5 @@
-// Shows that a ceiling that no edge exceeds has no say in the order of a ranker's trees.
+// Step 4 of idle_ceiling.stet: a ceiling that no edge exceeds has no say in the order of a ranker's
+// trees.
 
 part of ranker
 
