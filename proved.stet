@@ -73,7 +73,8 @@ pub fn children_of_the_root_are_reachable(problem: Problem, index: Size) -> Bool
   true
 }
 
-// Even in a tie, `cheapest` gives the first tree, and by edges the runner-up is the second.
+// Even in a tie, `cheapest` gives the first tree, and by edges the runner-up is the second. The top
+// of solver/ranker.stet says why.
 pub proof fn ranking_begins_as_the_other_calls_do(
   problem: Problem,
   count: Int,

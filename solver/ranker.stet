@@ -1,5 +1,12 @@
 // Hands out a problem's trees one at a time, cheapest first. The limits only say when to stop, so
 // they can't change the order of tied trees.
+//
+// The second tree has to be the very runner-up that `best_two` gives, and not one that ties with it
+// (`ranking_begins_as_the_other_calls_do`, in proved.stet). Four claims are there to show that:
+// 1. `Region.of` finds the runner-up when nothing is decided, since it asks `best_two` itself.
+// 2. So `Region.split` makes one share of the whole region, whose cheapest tree is the runner-up.
+// 3. So after a new ranker's first `pop`, the runner-up is next.
+// 4. So `Ranker.list` puts it second.
 
 part lemmas/idle_ceiling/ranker
 
@@ -38,6 +45,8 @@ pub fn Ranker.list(take self, count: Int, margin: i128?) -> Ranking {
   claim problem.is_ranking(result, :edges) and result.stops_at(count, margin)
   claim every at, tree in result.trees { start.tree_at(at) == tree }
   claim if count > 0 { result.trees.first() == start.next() }
+
+  // Step 4 of making the second tree the runner-up. The steps are at the top of this file.
   claim if result.trees.size > 1 and best_two(problem) returns two and start.next() == two.best {
     two.runner_up == result.trees[1]
   }
@@ -105,6 +114,7 @@ fn Ranker.pop(edit self) -> Tree {
     @has(rival) == ((old self).has(rival) and rival != result.edges)
   }
 
+  // Step 3 of making the second tree the runner-up.
   claim if (old self).is_new() and best_two(@problem) returns two and two.best == result {
     @next() == two.runner_up
   }

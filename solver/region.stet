@@ -33,6 +33,7 @@ pub fn Region.split(self, problem: Problem) -> (Region?, Region?) {
     }
   }
 
+  // Step 2 of making a ranking's second tree the runner-up (ranker.stet).
   claim if @is_whole() and best_two(problem) returns two and two.best == @cheapest {
     result.0?.cheapest == two.runner_up and result.1 is none
   }
@@ -79,6 +80,7 @@ fn Region.of(problem: Problem, take decisions: Frozen<Decision>?, listed: [Int?]
     }
   }
 
+  // Step 1 of making a ranking's second tree the runner-up (ranker.stet).
   claim if old decisions is none and best_two(problem) returns two and two.best.edges == listed {
     result?.cheapest == two.runner_up
   }
@@ -99,7 +101,7 @@ fn Region.of(problem: Problem, take decisions: Frozen<Decision>?, listed: [Int?]
 fn narrow(problem: Problem, decisions: Frozen<Decision>?) -> Problem {
   proved require problem.is_valid(), are_on_edges(problem, decisions)
   claim result.is_valid() and share_graph(problem, result)
-  claim if decisions is none { identical(result, problem) }
+  claim if decisions is none { identical(result, problem) }  // For the runner-up, in `Region.of`.
   claim every rival: [Int?] {
     result.permits(rival) == (problem.permits(rival) and keeps_to(decisions, rival))
   }
