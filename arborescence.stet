@@ -13,7 +13,7 @@ import ./solver/choices {
 }
 import ./solver/contraction { root_groups_are_right }
 import ./solver/parallels { Thinned, ranking_carries_over, renumber, renumbered }
-import ./solver/ranker { Ranker, are_alike, stay_alike }
+import ./solver/ranker { Ranker, stay_alike }
 import ./solver/solution { Solution, best_is_cheapest }
 
 // Lets `from` be the parent of `to`. The cost may be negative.

@@ -298,7 +298,7 @@ spec fn is_root_arc(problem: Problem, node: Int, slot: Arc?) -> Bool {
     and arc.cost == price + penalty_of(problem)
 }
 
-pub spec fn penalty_of(problem: Problem) -> Int {
+spec fn penalty_of(problem: Problem) -> Int {
   if problem.roots is :free { (problem.node_count + 1) * (1 << 64) } else { 0 }
 }
 

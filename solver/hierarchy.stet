@@ -29,7 +29,7 @@ pub type Hierarchy {
   }
 
 // Each item is one level below its parent, so following parents has to end at the top.
-pub spec fn is_layered(parents: [Size], depths: [Size], top: Int) -> Bool {
+spec fn is_layered(parents: [Size], depths: [Size], top: Int) -> Bool {
   0 <= top < parents.size
     and depths.size == parents.size
     and depths[top] == 0
@@ -41,7 +41,7 @@ pub spec fn is_layered(parents: [Size], depths: [Size], top: Int) -> Bool {
 }
 
 // Whether `ancestor` is the item itself, its parent, its parent's parent, and so on.
-pub spec fn is_under(parents: [Size], depths: [Size], item: Int, ancestor: Int) -> Bool {
+spec fn is_under(parents: [Size], depths: [Size], item: Int, ancestor: Int) -> Bool {
   decreases depths.get(item) else 0
 
   if item == ancestor { return true }

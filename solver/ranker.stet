@@ -15,7 +15,7 @@ import ./choices { total_is_bounded }
 import ./region { Region, is_in, splits_alike }
 
 // Each tree that's left is in exactly one region, and no region is empty.
-pub type Ranker { pub readonly problem: Problem, regions: Heap<Region> }
+pub type Ranker { problem: Problem, regions: Heap<Region> }
   claim @problem.is_valid() and is_heap(@regions.items(), is_cheaper)
   claim every region in @regions.items() { region.is_sound(@problem) }
   claim every rival: [Int?] {
@@ -166,13 +166,13 @@ spec fn Ranker.has(self, edges: [Int?]) -> Bool {
 }
 
 // The tree that's handed out next.
-pub spec fn Ranker.next(self) -> Tree? { @regions.items().first()?.cheapest }
+spec fn Ranker.next(self) -> Tree? { @regions.items().first()?.cheapest }
 
 // The tree that's handed out after so many others.
 pub spec fn Ranker.tree_at(self, at: Int) -> Tree? { @after(at)?.next() }
 
 // What the ranker becomes after so many pops, or none if it runs out first.
-pub spec fn Ranker.after(self, pops: Int) -> Ranker? {
+spec fn Ranker.after(self, pops: Int) -> Ranker? {
   decreases pops
 
   if pops <= 0 { return self }
@@ -189,7 +189,7 @@ fn Ranker.popped(self) -> Ranker? {
 }
 
 // Whether no tree has been handed out.
-pub spec fn Ranker.is_new(self) -> Bool { @regions.items() is [region] and region.is_whole() }
+spec fn Ranker.is_new(self) -> Bool { @regions.items() is [region] and region.is_whole() }
 
 spec fn holders(regions: [Region], edges: [Int?]) -> Int {
   regions.count(region => region.has(edges))

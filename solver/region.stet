@@ -7,7 +7,7 @@ import ../arborescence { Problem, Tree, best_two, idle_ceiling_changes_no_tree }
 
 // An edge that a region requires or forbids. Regions share the decisions that were made before they
 // split, since a copy for each could take memory for the square of their number.
-pub data Decision { edge: Int, is_required: Bool, earlier: Frozen<Decision>? }
+data Decision { edge: Int, is_required: Bool, earlier: Frozen<Decision>? }
 
 // The permitted trees that keep to some decisions, apart from the one that's already listed.
 pub data Region {

@@ -39,7 +39,7 @@ pub spec fn Contraction.is_nested(self) -> Bool {
 
 // Whether the group's pick enters it, its toll is what was left of that arc's cost, and no arc that
 // enters it has less left.
-pub spec fn Contraction.has_best_pick(self, choices: Choices, group: Int) -> Bool {
+spec fn Contraction.has_best_pick(self, choices: Choices, group: Int) -> Bool {
   pick = (@picks.get(group) else none) else return false
   choices.leads_to(pick.slot, pick.to)
     and @is_entered_by(choices, group, pick.slot)
@@ -50,7 +50,7 @@ pub spec fn Contraction.has_best_pick(self, choices: Choices, group: Int) -> Boo
 }
 
 // Whether the group's ring lists its members, and each one's pick comes from the next.
-pub spec fn Contraction.is_loop(self, choices: Choices, group: Int) -> Bool {
+spec fn Contraction.is_loop(self, choices: Choices, group: Int) -> Bool {
   ring = @rings.get(group) else return false
   ring.size > 0
     and (every member, owner in @owners { owner != group or ring.has(member) })
@@ -59,7 +59,7 @@ pub spec fn Contraction.is_loop(self, choices: Choices, group: Int) -> Bool {
     }
 }
 
-pub spec fn next_in(ring: [Int], at: Int) -> Int {
+spec fn next_in(ring: [Int], at: Int) -> Int {
   if at + 1 < ring.size { at + 1 } else { 0 }
 }
 
@@ -89,12 +89,12 @@ pub spec fn Contraction.paid(self, item: Int, group: Int) -> Int {
   if owner != @top and item < owner <= group { @toll(item) + @paid(owner, group) } else { 0 }
 }
 
-pub spec fn Contraction.is_entered_by(self, choices: Choices, group: Int, slot: Int) -> Bool {
+spec fn Contraction.is_entered_by(self, choices: Choices, group: Int, slot: Int) -> Bool {
   arc = (choices.arcs.get(slot) else none) else return false
   @holds(group, arc.to) and not @holds(group, arc.from)
 }
 
-pub spec fn Contraction.cost_left(self, choices: Choices, group: Int, slot: Int) -> Int {
+spec fn Contraction.cost_left(self, choices: Choices, group: Int, slot: Int) -> Int {
   arc = (choices.arcs.get(slot) else none) else return 0
   arc.cost - @paid(arc.to, group)
 }

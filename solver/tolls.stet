@@ -7,7 +7,7 @@
 part lemmas/tolls
 
 import ./choices { Choices, is_ranked }
-import ./contraction { Contraction, levels_differ_by_paid, member_holds, only_loops_hold }
+import ./contraction { Contraction, levels_differ_by_paid, member_holds }
 import ./hierarchy { Hierarchy, ancestors_are_higher, is_leaf, ranks_fall_to, under_in_turn }
 import ./total { Total }
 

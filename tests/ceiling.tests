@@ -1,6 +1,4 @@
-import arborescence {
-  Difference, Edge, Invalid, NoTree, Problem, Ranking, best_two, cheapest, rank,
-}
+import arborescence { Difference, Edge, Invalid, NoTree, Problem, best_two, cheapest, rank }
 import random
 import ./helpers { expect_refusal, loop_of_favorites, problem_of, summary, top_two }
 import ./samples { constrain, random_problem }

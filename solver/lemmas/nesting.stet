@@ -54,13 +54,13 @@ pub proof fn member_holds(c: Contraction, owner: Int, item: Int) {
   if c.owners[item] != owner { member_holds(c, owner, c.owners[item]) }
 }
 
-pub proof fn siblings_are_apart(c: Contraction, a: Int, b: Int, item: Int) {
+proof fn siblings_are_apart(c: Contraction, a: Int, b: Int, item: Int) {
   require c.is_nested(), 0 <= a < c.owners.size, 0 <= b < c.owners.size
   require c.owners[a] == c.owners[b], c.holds(a, item), c.holds(b, item)
   claim a == b
 }
 
-pub proof fn owner_holds(c: Contraction, member: Int, item: Int) {
+proof fn owner_holds(c: Contraction, member: Int, item: Int) {
   require c.is_nested(), 0 <= member < c.owners.size, c.owners[member] != c.top
   require c.holds(member, item)
   claim c.holds(c.owners[member], item)
@@ -127,7 +127,7 @@ proof fn payments_are_close(c: Contraction, choices: Choices, group: Int, a: Int
   }
 }
 
-pub proof fn payments_are_bounded(c: Contraction, choices: Choices, group: Int, node: Int) {
+proof fn payments_are_bounded(c: Contraction, choices: Choices, group: Int, node: Int) {
   require c.is_sound(choices), 0 <= node < c.top, c.holds(group, node)
   decreases group
   claim 0 <= group < c.owners.size

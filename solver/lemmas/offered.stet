@@ -62,11 +62,11 @@ proof fn offers_are_bounded(c: Contraction, choices: Choices, group: Int, offers
 }
 
 // Returns one of the nodes that a group holds.
-pub spec fn Contraction.node_in(self, group: Int) -> Int {
+spec fn Contraction.node_in(self, group: Int) -> Int {
   if group < @top { group } else { @entry((@rings.get(group) else []).first() else -1) }
 }
 
-pub proof fn group_has_a_node(c: Contraction, choices: Choices, group: Int) {
+proof fn group_has_a_node(c: Contraction, choices: Choices, group: Int) {
   require c.is_sound(choices), 0 <= group < c.owners.size, group != c.top
   claim 0 <= c.node_in(group) < c.top and c.holds(group, c.node_in(group))
 

@@ -33,11 +33,9 @@ pub spec fn Contraction.reopens_as(self, picks: [Pick?], slots: [Int]) -> Bool {
   slots.size == @top and every node, slot in slots { slot == slot_in(picks, @payer(picks, node)) }
 }
 
-pub spec fn entry_in(picks: [Pick?], group: Int) -> Int { (picks.get(group) else none)?.to else -1 }
+spec fn entry_in(picks: [Pick?], group: Int) -> Int { (picks.get(group) else none)?.to else -1 }
 
-pub spec fn slot_in(picks: [Pick?], group: Int) -> Int {
-  (picks.get(group) else none)?.slot else -1
-}
+spec fn slot_in(picks: [Pick?], group: Int) -> Int { (picks.get(group) else none)?.slot else -1 }
 
 pub proof fn complete_can_reopen(c: Contraction, choices: Choices) {
   require c.is_complete(choices)

@@ -12,7 +12,7 @@ spec fn Choices.slot_for(self, edges: [Int?], node: Int) -> Int {
 }
 
 // Whether each node's slot is usable, and stands for its edge or for being a root.
-pub spec fn Choices.stand_for(self, slots: [Int], edges: [Int?]) -> Bool {
+spec fn Choices.stand_for(self, slots: [Int], edges: [Int?]) -> Bool {
   slots.size == @top and edges.size == @top and every node, slot in slots {
     @leads_to(slot, node)
       and slot == @slot_for(edges, node)
@@ -70,7 +70,7 @@ pub proof fn order_is_kept(
   }
 }
 
-pub proof fn no_node_is_its_own_parent(problem: Problem, edges: [Int?], node: Int, limit: Int) {
+proof fn no_node_is_its_own_parent(problem: Problem, edges: [Int?], node: Int, limit: Int) {
   require problem.ends_at_root(edges, node, limit)
   decreases limit
   claim if edges[node] is some(edge) { problem.edges[edge].from != node }

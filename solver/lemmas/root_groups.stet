@@ -9,7 +9,7 @@ spec fn Contraction.is_in_root_group(self, choices: Choices, node: Int) -> Bool 
 }
 
 // Whether the lists are the groups that hang from the top, as far as the first `count` nodes go.
-pub spec fn Contraction.has_root_groups(
+spec fn Contraction.has_root_groups(
   self,
   choices: Choices,
   groups: [List<Int>],
@@ -87,7 +87,7 @@ proof fn group_is_whole(c: Contraction, choices: Choices, nodes: [Int], group: I
   }
 }
 
-pub spec fn steps_round(ring: [Int], start: Int, end: Int) -> Int {
+spec fn steps_round(ring: [Int], start: Int, end: Int) -> Int {
   if start <= end { end - start } else { end - start + ring.size }
 }
 

@@ -7,7 +7,7 @@ pub spec fn Contraction.is_marked(self, group: Int, marks: [Bool]) -> Bool {
 }
 
 // Whether the groups inside this one still have the picks that the search gave them.
-pub spec fn Contraction.is_unchanged_in(self, picks: [Pick?], group: Int) -> Bool {
+spec fn Contraction.is_unchanged_in(self, picks: [Pick?], group: Int) -> Bool {
   every inner in 0..group {
     picks.get(inner) == @picks.get(inner) or not @holds(group, inner)
   }
@@ -115,18 +115,6 @@ proof fn marks_fill_attached(
 // What a node's arc has paid to the groups that it enters.
 pub spec fn Contraction.bill(self, picks: [Pick?], node: Int) -> Int {
   @paid(node, @payer(picks, node)) + @toll(@payer(picks, node))
-}
-
-pub proof fn arc_is_tight(
-  c: Contraction,
-  choices: Choices,
-  picks: [Pick?],
-  slots: [Int],
-  node: Int,
-) {
-  require c.is_sound(choices), c.can_reopen(picks), c.reopens_as(picks, slots), 0 <= node < c.top
-  require picks.get(c.payer(picks, node)) == c.picks.get(c.payer(picks, node))
-  claim choices.leads_to(slots[node], node) and choices.cost_at(slots, node) == c.bill(picks, node)
 }
 
 spec fn Contraction.toll_between(self, low: Int, high: Int, group: Int) -> Int {

@@ -3,7 +3,7 @@
 
 part of ranker
 
-pub spec fn are_alike(plain: Ranker, capped: Ranker) -> Bool {
+spec fn are_alike(plain: Ranker, capped: Ranker) -> Bool {
   capped.problem.adds_idle_ceiling_to(plain.problem) and identical(plain.regions, capped.regions)
 }
 
