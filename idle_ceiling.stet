@@ -87,7 +87,6 @@ pub proof fn idle_ceiling_changes_no_ranking(
     a == b
   }
 
-  trees_are_alike(plain, capped)
   idle_ceiling_changes_no_tree(plain, capped)
   if rank(plain, count, margin, differ_by) returns a
       and rank(capped, count, margin, differ_by) returns b
