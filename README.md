@@ -1,10 +1,25 @@
 # arborescence
 
-Finds the cheapest directed tree in a graph. It picks one incoming edge for each node, so that
-everything hangs from a root at the least total cost, by Edmonds' loop-contracting algorithm.
+This Stet package is for programs in which each item has to choose one parent, and the favorite
+choices form loops. A sentence analyzer has to decide which word each word depends on. A storage
+planner has to decide whether to keep each version of a file whole, or as the changes from another.
 
-Add the package with `stet add PATH/TO/THIS/FOLDER trees/arborescence`. That can take about a
-minute, since it proves again that the package can't panic. Then:
+You give the package every possible choice as a directed edge with a cost. It picks one incoming
+edge for each node, so that everything hangs from a root at the least total cost. It uses Edmonds'
+loop-contracting algorithm, and it can also give you the runner-up, or rank the cheapest trees.
+
+## Finding the cheapest tree
+
+Make a program, and add the package to it. Adding it can take about a minute, because Stet proves
+again that the package can't panic.
+
+```sh
+stet new planner tool empty
+cd planner
+stet add PATH/TO/THIS/FOLDER trees/arborescence
+```
+
+Put this in src/main.stet, and run it with `stet run`. The comments show what it prints.
 
 ```stet
 import trees/arborescence { Edge, NoTree, Problem }
@@ -36,54 +51,54 @@ fn main() {
 }
 ```
 
-demo/main.stet ranks a sentence's readings, and plans for storing a file's versions. Build it with
-`stet build demo/main.stet -o tmp/demo`.
+For a longer example, run `stet run demo/main.stet` in the package's folder. It ranks the readings
+of a sentence, and plans how to store a file's versions.
 
-## Problems and answers
+## Stating a problem
 
-Nodes are numbered from 0, and an edge is named by its position in `edges`. A cost or a price is any
-Int, so to find the highest score, negate your scores. Parallel edges are fine, and an edge from a
-node to itself is never picked. `required` and `forbidden` are optional lists of edges.
-
-`ceiling` is optional too, and may be any Int. Every call passes over an edge that costs more, and
-answers for the edges that are left, which keep their numbers. One that costs exactly the ceiling
-stays. It doesn't limit a root's price or a tree's total. An edge that's passed over still needs
-both its ends to be nodes, and requiring one is a clash.
+Nodes are numbered from 0, and an edge is named by its position in `edges`. An edge lets `from` be
+the parent of `to`. A cost or a price is any Int, so to find the highest score, negate your scores.
+Parallel edges are fine, and an edge from a node to itself is never picked.
 
 | `roots` | Which nodes go without a parent |
 |-|-|
-| `:fixed(node)` | Just this one. |
-| `:free` | Just one, whichever gives the lowest total. |
-| `:priced(prices)` | Any number. Each root adds its entry in `prices`, and a node whose entry is `none` can't be one. |
+| `:fixed(node)` | This node is the only root. |
+| `:free` | There's one root, which is whichever node gives the lowest total. |
+| `:priced(prices)` | There may be many. Each adds its entry in `prices`, and a node whose entry is `none` can't be one. |
+
+Three more fields are optional:
+- `required` lists edges that the tree has to have. A required edge displaces every other edge to
+  its node, and keeps that node from being a root.
+- `forbidden` lists edges that the tree can't have. In either list, naming an edge twice is the same
+  as naming it once.
+- `ceiling` is the most that an edge may cost, and may be any Int. Dearer edges are passed over, and
+  all edges keep their numbers. It doesn't limit a root's price or a tree's total.
+
+## Answers and refusals
 
 `cheapest(problem)` returns a `Tree`. Its `edges` and `parents` have each node's incoming edge and
 parent, or `none` for a root, and `roots()` lists the roots. Its `total` is an i128, so it's exact
-whatever the costs are. `best_two(problem)` returns that tree as `best`, and as `runner_up` the
-cheapest one that differs in any edge, or `none` if there's no other. The two may tie.
+whatever the costs are. Which of several tied trees you get isn't promised.
 
-Every call fails with `Invalid` if the problem mentions a node or an edge that it doesn't have, or
-has the wrong number of prices. It fails with `NoTree` if no tree is permitted:
+`best_two(problem)` returns that tree as `best`. Its `runner_up` is the cheapest tree that differs
+in any edge, even a parallel one, or `none` if there's no other. The two may tie.
+
+Every call fails with `Invalid` if the problem has the wrong number of prices, or mentions a node or
+an edge that it doesn't have, even in an edge that's passed over. A valid problem that has no tree
+fails with `NoTree`, which names a clash if there is one:
 
 | `NoTree` | What it names |
 |-|-|
-| `:unreachable(nodes)` | All the nodes that no possible root has a path to. |
-| `:no_common_root(groups)` | With a free root, each group of nodes that can't be reached from outside, and has no smaller such group inside it. Each would need its own root. |
 | `:clash(clash)` | Required edges that are `:also_forbidden` or `:over_ceiling`, lead to the fixed root (`:enters_root`), have the `:same_target` or form a `:cycle`. |
+| `:unreachable(nodes)` | All the nodes that no possible root has a path to. |
+| `:no_common_root(groups)` | With a free root, the smallest groups of nodes that can't be reached from outside. Each would need its own root. |
 
-A path can't use a forbidden edge, or one above the ceiling. A required edge displaces every other
-edge to its node, and keeps that node from being a root, so it can make nodes unreachable.
-
-With m edges and nodes in all, `cheapest` and `best_two` take O(m log² m) time at worst, and O(m)
-memory. Nothing recurses, so depth is no problem. `best_two` takes 1 to 2 seconds for a complete
-graph of 2,000 nodes, and 3 to 12 seconds and 800 MB for a million nodes with five million random
-edges.
-
-Every number below `node_count` is a node, so renumber sparse ids first. Limit a count that comes
-from outside, since one that's too large for memory stops the program.
+A path can't use an edge that's forbidden, above the ceiling or displaced by a required one. Nodes
+are named in rising order, and groups in the order of their lowest nodes.
 
 ## Ranking
 
-`rank(problem, count, margin: …, differ_by: …)` lists the cheapest trees of any problem.
+`rank` lists a problem's cheapest trees, in order.
 
 ```stet
 import trees/arborescence { Edge, Problem }
@@ -107,124 +122,98 @@ fn main() {
 
 | Argument | What it means |
 |-|-|
-| `count` | The most trees to list. It may be 0, or `Int.max_value()` to go by the margin alone. |
-| `margin` | Optional. A tree is listed only if its total is at most the best total plus this. It's an i128, like a total. |
-| `differ_by: :edges` | The default. Two trees differ if any node has a different incoming edge. |
-| `differ_by: :parents` | They differ only if some node has a different parent, or is a root in just one. Each choice of parents counts once, as the cheapest permitted tree that has them. Use this when labels are parallel edges. |
+| `count` | This is the most trees to list. It may be 0, or `Int.max_value()` to go by the margin alone. |
+| `margin` | If you give one, a tree is listed only if its total is at most the best total plus this. It's an i128, like a total. |
+| `differ_by: :edges` | This is the default. Two trees differ if any node has a different incoming edge. |
+| `differ_by: :parents` | Two trees differ only if some node has a different parent, or is a root in just one. Each choice of parents counts once, as the cheapest tree that has them. Use this when parallel edges are the labels of one link. |
 
-The `Ranking` has the `trees`, cheapest first, and the `next_total`. That's the total of the
-cheapest tree that differs from all those listed, whatever the limits were, or `none` if you have
-them all.
-
-The first tree is the one that `cheapest` gives, and by edges the second is the runner-up. Other
-ties come in any order, but raising the count or the margin only adds trees at the end.
+The `Ranking` has the `trees` and the `next_total`. That's the total of the cheapest tree that
+differs from all those listed, whatever the limits were, or `none` if you have them all.
 
 A negative count or margin fails with `Invalid`, after the problem's own mistakes and before any
 `NoTree`. Otherwise `rank` is refused just as `cheapest` is, even for a count of 0.
 
-By edges, each listed tree takes about as long as two calls of `best_two`. By parents, a ranking
-takes about as long as it would with one edge on each link, plus a few calls of `best_two` in all,
-so there's no need to thin the labels yourself. Memory is what `best_two` needs, two copies of the
-problem, and a few times the size of the listed trees. Neither time nor memory depends on the count,
-but a margin of 0 can still take in a vast number of tied trees.
+## Time and memory
+
+With m edges and nodes in all, `cheapest` and `best_two` take O(m log² m) time at worst, and O(m)
+memory. Nothing recurses, so depth is no problem. `best_two` takes 1 to 2 seconds for a complete
+graph of 2,000 nodes, and 3 to 12 seconds and 800 MB for a million nodes with five million random
+edges.
+
+A ranking's time and memory follow the trees that it lists, and not the count. By edges, each tree
+takes about as long as two calls of `best_two`. By parents, a ranking takes about as long as it
+would with one edge on each link, plus a few calls of `best_two`, so you needn't thin the labels
+yourself. It needs the memory that `best_two` does, two copies of the problem, and a few times the
+size of the listed trees. Even a margin of 0 can take in a vast number of tied trees.
+
+Every number below `node_count` is a node, so renumber sparse ids first. Only memory limits the
+number of nodes, and running out stops the program, so put a limit on one that comes from outside.
+
+## What is proved
+
+These hold for every problem, count and margin. rules.stet defines their terms.
+- Every call ends, and never panics unless it runs out of memory.
+- Every tree that you get is permitted. That means that each node except a root has exactly one
+  parent, and following parents always ends at a root. The tree has all the required edges, none
+  that's forbidden or above the ceiling, and only the roots that you allowed.
+- A tree's total is what its edges and roots cost, and `roots()` lists just its roots, in order.
+- No permitted tree costs less than the best one. The runner-up is another tree, and only the best
+  can cost less. It's `none` only if there's no other.
+- A call is refused just when what you gave it is invalid, or no tree is permitted. The refusal is of
+  the kind described above, and what it names really is the cause.
+- No two trees in a ranking are the same in the way that you chose. By parents, each is the cheapest
+  tree that has its parents.
+- A ranking skips nothing. Its totals never fall, and a permitted tree that differs from all those
+  listed costs at least as much as the last. The next total is exactly the lowest of those.
+- A ranking keeps within the count and the margin, and stops only at one of them or when no
+  different tree is left. Raising either only adds trees at the end, even among ties.
+- The three calls give the same best tree, even in a tie, and a ranking by edges has the runner-up
+  second. Unless a ranking's limit is negative, they also give the same refusal.
+- A ceiling that no edge exceeds changes no tree and no next total, even among ties, and the same
+  problems are refused.
+
+Before it answers, the package also works out a total that no tree can beat, and checks that its
+best tree costs just that. The proof that no tree is cheaper rests on this check, which runs on
+every call, and is itself proved to pass.
+
+## What is only tested
+
+- Time and memory are tested on large problems of many shapes. That would catch work that grows with
+  the square of the size, or a ranking by parents that labels slow down. A slowdown of a few times
+  would pass.
+- The proofs are only as good as the terms in rules.stet. So the answers to random problems of up to
+  6 nodes, and rankings of up to 5, are compared with a separate model that tries every tree.
+  Refusals and runner-ups are also checked on problems of up to 30 nodes.
+- Tests check the text of each refusal, that naming a required or forbidden edge twice changes
+  nothing, and that a ceiling that no edge exceeds leaves a refusal's reason the same.
+- Scripts test that the examples above run as shown, and that a program which imports the package
+  can rely on the proofs, even if it says `must not panic` or `must terminate`.
 
 ## Using a published release
 
-`stet publish DIR arborescence LABEL` writes a release. A program lists `source trees DIR` in its
-package.stet, and runs `stet add trees/arborescence LABEL`. If it then writes `trusted` at the end
-of the package's entry there, it assumes the package's claims, and needn't prove them again. That
-covers all that `cheapest`, `best_two` and `rank` each promise about their answers and refusals, and
-that they end and never panic. It also gives the package all of the program's rights, though it uses
-none. Any other program proves the claims that it relies on.
+If the package was published to the folder DIR, add the line `source trees DIR` to your
+package.stet, and run `stet add trees/arborescence LABEL` with the release's label.
 
-These claims only compare calls or restate those promises, and are proved for the package alone:
-- All of proved.stet. Its comparisons are that the three calls agree on the best tree, the runner-up
-  and a refusal, that raising a limit only adds trees at the end, that no cheaper tree is missing
-  from a shorter ranking, and that a ceiling that no edge exceeds changes no outcome. The rest
-  restate the promises in a caller's terms.
-- For a program that trusts the release, that such a ceiling changes no runner-up and no ranking.
-  Any other program can cite `idle_ceiling_changes_no_tree` and `idle_ceiling_changes_no_ranking`
-  for those. Both kinds can cite the first for `cheapest`.
+Your program proves again whichever of the package's claims it relies on. To save that time, write
+`trusted` at the end of the package's entry in package.stet. The program then assumes all that each
+call promises. That also gives the package all of your program's rights, though it uses none.
 
-So if your own proof compares calls, leave out `trusted`.
+If a proof of your own compares one call with another, you may have to leave out `trusted`. For
+instance, the lemmas `idle_ceiling_changes_no_tree` and `idle_ceiling_changes_no_ranking` say that a
+ceiling that no edge exceeds changes no answer. With `trusted`, you can use them only for
+`cheapest`. The claims in proved.stet are proved for the package alone, and can't be imported.
 
-## How far you can trust it
+## For maintainers
 
-**Proved,** for every problem, of both `cheapest` and `best_two`. rules.stet defines the terms.
-- A call always ends, and never panics unless it runs out of memory. So a valid problem that has a
-  tree gets one.
-- Every node except a root has exactly one parent, and following parents always ends at a root.
-- A tree has all the required edges, no forbidden ones, none that costs more than the ceiling, and
-  only the roots that you allowed. Any such tree counts as permitted.
-- `roots()` lists just the nodes that have no parent, once each, in rising order.
-- A tree's total is what its edges and roots cost, and no permitted tree has a lower one.
-- The runner-up is another permitted tree, and only the best tree can cost less. It's `none` only if
-  there's no other.
-- Both calls pick the same best tree, even in a tie, or else give the same refusal.
-- A call fails with `Invalid` exactly when the problem is invalid, and what it names really is
-  missing or miscounted.
-- A call fails with `NoTree` exactly when the problem is valid and no tree is permitted. The reason
-  is a clash exactly when some required edges clash, and:
-  - The edges of a `:clash` are required, and clash in the way that it says. A `:cycle` lists its
-    edges in order, once each.
-  - `:unreachable` names all the nodes that no possible root has a path to, and no others.
-  - `:no_common_root` only comes with a free root. It names every group that can't be reached from
-    outside and has no smaller such group inside it. There are at least two.
-  - Nodes are in rising order, and groups in the order of their lowest nodes.
+| Where | What's there |
+|-|-|
+| arborescence.stet, rules.stet | The three calls, and the terms of their claims |
+| proved.stet, idle_ceiling.stet | Harms that can't happen, and proofs that compare calls |
+| solver/ | The algorithm, with its lemmas in solver/lemmas/ |
+| arborescence.tests, tests/ | The tests, by subject, and the slow model |
+| test/ | The timing programs, whose limits are at their tops, and a check of an importer |
+| slow/ | The checks of importers and of publishing that take minutes |
 
-**Proved of `rank`,** for every problem, count and margin, both by edges and by parents.
-- It always ends, and never panics unless it runs out of memory.
-- Every listed tree is permitted and has its exact total, and no two are the same in the way that
-  you chose. By parents, each is the cheapest permitted tree that has its parents.
-- Nothing is skipped. Totals never fall, and a permitted tree that differs from all those listed
-  costs at least as much as the last. The next total is exactly the lowest of those, and is `none`
-  only if there are none.
-- The list keeps within the count and the margin, and stops only at one of them or when no different
-  tree is left.
-- The first tree is the very one that `cheapest` gives. By edges, the second is the very runner-up.
-- Raising the count or the margin only adds trees at the end, even among ties.
-- An invalid problem gets the refusal that `cheapest` gives. A valid one fails with `Invalid`
-  exactly when the count or the margin is negative, and that names a negative one. Otherwise the
-  call is refused just when `cheapest` is, and for the same reason.
-
-**Proved of a ceiling that no edge exceeds.** All three calls give the very trees and next total
-that they give with no ceiling, even among ties, and refuse the same problems (idle_ceiling.stet
-and proved.stet).
-
-The proofs stop at the values that the calls return. They don't say which of several tied trees,
-clashes or mistakes you get, or how long a call takes.
-
-**Checked on every call as well.** Before it answers, the package works out a total that no tree can
-beat, and checks that its best tree costs just that (solver/tolls.stet). The proof that no tree is
-cheaper rests on this check, and the check is proved to pass every time (solver/soundness.stet).
-
-**Only tested:**
-- Time and memory. test/large.stet runs ten shapes of problem, four of which are refused, with
-  200,000 to 600,000 nodes and edges in all. Each has to finish in the time that sorting 80 numbers
-  takes for each node and edge, under a cap of 500 bytes for each. That catches work that grows with
-  the square of the size, but a slowdown of a few times would pass.
-- A ranking's time and memory. test/large_ranking.stet ranks four shapes of problem, with up to
-  10,000 trees, 100,000 nodes or 78,000 parallel edges. Each listed tree may take as long as eight
-  calls of `best_two`, under a cap of 500 bytes for each node and edge of the problem and the list.
-- That labels don't slow a ranking by parents. test/labeled_ranking.stet ranks graphs with 50 or
-  3,000 labels on each link, with each kind of root, and with labels that are dearer, tied,
-  forbidden, above the ceiling or displaced. Each may take three times as long as with one edge on
-  each link, plus eight calls of `best_two`. It's only proved that the problem which is solved again
-  for each tree has at most one edge on each link.
-- That a program which imports the package can rely on these proofs, even if it says
-  `must not panic` or `must terminate`. test/importer.sh proves the first example above in a new
-  project, and callers of `cheapest` and `best_two` that pass on any problem.
-  slow/importer.sh does the same for `rank`, and has `stet add` check the package's own
-  `must not panic`. That can take over a minute, so `stet test --scripts` leaves it out. Run it by
-  hand from this folder after changing a claim.
-- That publishing finds no problem, that both examples above can be released from what it writes,
-  and that a program which trusts it assumes the three calls' promises. Run slow/publish.sh by hand
-  in the same way. It takes a few minutes.
-- The text of a refusal.
-- That naming an edge twice in `required` or `forbidden` is the same as naming it once. Repeating
-  one in `edges` is different: it makes a parallel edge, which can give a runner-up that ties.
-- That a ceiling that no edge exceeds leaves a refusal the same, down to which clash it names.
-- That rules.stet says what the spec means. Random problems of up to 6 nodes are compared with a
-  separate model that tries every tree. Those of up to 30 have their refusals compared with it, and
-  their runner-up with one more solve for each edge. Rankings of up to 5 nodes are compared with the
-  model's whole list of trees. The small problems and the rankings are tried with a ceiling too.
+Run `sh .ci/run` after any change. After changing a claim, also run `sh slow/importer.sh` and
+`sh slow/publish.sh`, since a proof can pass here and fail for an importer. To publish, run
+`stet publish DIR arborescence LABEL`.
