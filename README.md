@@ -213,6 +213,7 @@ ceiling that no edge exceeds changes no answer. With `trusted`, you can use them
 | arborescence.tests, tests/ | The tests, by subject, and the slow model |
 | test/ | The timing programs, whose limits are at their tops, and a check of an importer |
 | slow/ | The checks of importers and of publishing that take minutes |
+| callers/ | The programs that those checks prove, as an importer would |
 
 Run `sh .ci/run` after any change. After changing a claim, also run `sh slow/importer.sh` and
 `sh slow/publish.sh`, since a proof can pass here and fail for an importer. To publish, run

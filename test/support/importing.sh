@@ -38,11 +38,10 @@ prove_example() {
   expect_commented_output stet run src/main.stet
 }
 
-# Makes test/callers/NAME.stet the program, and proves it. What stet says is left in $work/proved.
+# Makes callers/NAME.stet the program, and proves it. What stet says is left in $work/proved.
 prove_caller() {
-  echo "A program can prove test/callers/$1.stet."
-  sed 's|^import arborescence|import trees/arborescence|' "$package/test/callers/$1.stet" \
-    > src/main.stet
+  echo "A program can prove callers/$1.stet."
+  sed 's|^import arborescence|import trees/arborescence|' "$package/callers/$1.stet" > src/main.stet
   stet prove -v 2>&1 | tee "$work/proved"
   grep -qx 'prove: passed.' "$work/proved"
 }
